@@ -59,3 +59,12 @@ pub fn neighbors(word: Str) -> List<Text> {
 
 // A vowel at either end has nothing beyond it to swing, so it isn't a hinge.
 pub fn is_hinge(word: Str, at: Int) -> Bool { 0 < at < word.size - 1 and is_vowel(word[at]) }
+
+pub fn hinges(word: Str) -> List<Int> {
+  var found = List<Int>()
+  for at in 0..word.size {
+    if is_hinge(word, at) { found.push(at) }
+  }
+
+  found
+}

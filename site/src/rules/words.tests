@@ -23,3 +23,4 @@ expect changed_position("BELTED", "BELTS") is none
 expect is_hinge("ALONE", 2)
 expect not is_hinge("ALONE", 0) and not is_hinge("ALONE", 1) and not is_hinge("ALONE", 4)
 expect not is_hinge("STYLED", 2)
+expect hinges("BOATED") == [1, 2, 4]

@@ -1,0 +1,91 @@
+// A word as it lies in a hallway, and the three things that the movers can do with it.
+import ./grid { Square }
+import ./hallway { Hallway }
+import ./pose { Carry, Obstacle }
+import ./words
+
+pub type Move = carry(Carry) | respell(Text)
+
+pub type Refusal =
+  | blocked(Obstacle)
+  | not_a_hinge(Int)
+  | bent_vowel(Int)
+  | not_one_letter
+  | unknown_word
+
+pub type Load { pub readonly word: Text, pub readonly squares: List<Square> }
+  claim words.is_word(@word)
+  claim @squares.size == @word.size and pose.is_joined(@squares)
+  // The word bends only at a vowel.
+  claim every at in 0..@word.size {
+    if pose.is_bent_at(@squares, at) { words.is_vowel(@word[at]) }
+  }
+
+// Returns none unless the word is built in and could lie that way.
+pub fn Load.of(word: Str, squares: [Square]) -> Load? {
+  claim if result is some(load) { load.word == word and load.squares == squares }
+
+  if not words.is_word(word) or squares.size != word.size or not pose.is_joined(squares) {
+    return none
+  }
+
+  if not bends_at_vowels(word, squares) { return none }
+  Load { word, squares }
+}
+
+pub fn bends_at_vowels(word: Str, squares: [Square]) -> Bool {
+  every at in 0..word.size { not pose.is_bent_at(squares, at) or words.is_vowel(word[at]) }
+}
+
+pub fn Load.is_bent_at(self, at: Int) -> Bool { pose.is_bent_at(@squares, at) }
+
+pub fn Load.is_on_stairs(self, hallway: Hallway) -> Bool { pose.is_on_stairs(hallway, @squares) }
+
+// Says why a move can't be made, or returns none if it can.
+pub fn Load.refusal(self, hallway: Hallway, move: Move) -> Refusal? {
+  match move {
+    :carry(:swing(swing)) if not words.is_hinge(@word, swing.hinge) => :not_a_hinge(swing.hinge)
+    :carry(carry) => :blocked(try pose.obstacle(hallway, @squares, carry))
+    :respell(word) => @spelling_refusal(word)
+  }
+}
+
+fn Load.spelling_refusal(self, word: Str) -> Refusal? {
+  at = words.changed_position(@word, word) else return :not_one_letter
+  if @is_bent_at(at) and not words.is_vowel(word[at]) { return :bent_vowel(at) }
+  if words.is_word(word) { none } else { :unknown_word }
+}
+
+// Returns the load after a move, or none if the move is refused.
+pub fn Load.after(self, hallway: Hallway, move: Move) -> Load? {
+  // No letter is put down on a wall, on furniture or on another letter.
+  claim if result is some(next) and pose.fits(hallway, @squares) {
+    pose.fits(hallway, next.squares)
+  }
+
+  // Carrying a word doesn't change its spelling.
+  claim if result is some(next) and move is :carry(_) { next.word == @word }
+
+  // A spelling change alters exactly one letter, and moves none.
+  claim if result is some(next) and move is :respell(_) {
+    next.squares == @squares
+      and any at in 0..@word.size { words.differ_only_at(@word, next.word, at) }
+  }
+
+  // A bent vowel is never replaced by a consonant, and any other change to a built-in word is
+  // allowed.
+  claim if move is :respell(word) {
+    every at in 0..@word.size {
+      if words.differ_only_at(@word, word, at) {
+        (result is not none)
+          == (words.is_word(word) and (words.is_vowel(word[at]) or not @is_bent_at(at)))
+      }
+    }
+  }
+
+  if @refusal(hallway, move) is not none { return none }
+  match move {
+    :carry(carry) => Load { word: @word, squares: pose.moved(@squares, carry) }
+    :respell(word) => Load { word, squares: @squares }
+  }
+}
