@@ -66,6 +66,11 @@ pub fn Load.after(self, hallway: Hallway, move: Move) -> Load? {
   // Carrying a word doesn't change its spelling.
   claim if result is some(next) and move is :carry(_) { next.word == @word }
 
+  // Nothing swings around a consonant.
+  claim if result is not none and move is :carry(:swing(swing)) {
+    words.is_hinge(@word, swing.hinge)
+  }
+
   // A spelling change alters exactly one letter, and moves none.
   claim if result is some(next) and move is :respell(_) {
     next.squares == @squares

@@ -83,11 +83,18 @@ fn wall_in_swing(hallway: Hallway, pose: [Square], swing: Swing) -> Square? {
 
 // Every slide, and every swing at these hinges.
 pub fn carries(hinges: [Int]) -> List<Carry> {
+  claim every direction: Direction { result.has(:slide(direction)) }
+  claim every swing: Swing {
+    if hinges.has(swing.hinge) { result.has(:swing(swing)) }
+  }
+
   Direction.all.map(direction => Carry.slide(direction))
     + swings(hinges).map(swing => Carry.swing(swing))
 }
 
 pub fn swings(hinges: [Int]) -> List<Swing> {
+  claim every swing: Swing { result.has(swing) == hinges.has(swing.hinge) }
+
   var all = List<Swing>()
   for hinge in hinges {
     all.push(Swing { hinge, end: :first, turn: :counterclockwise })

@@ -61,8 +61,12 @@ pub fn neighbors(word: Str) -> List<Text> {
 pub fn is_hinge(word: Str, at: Int) -> Bool { 0 < at < word.size - 1 and is_vowel(word[at]) }
 
 pub fn hinges(word: Str) -> List<Int> {
+  claim every at: Int { result.has(at) == is_hinge(word, at) }
+
   var found = List<Int>()
   for at in 0..word.size {
+    invariant every i: Int { found.has(i) == (i < at and is_hinge(word, i)) }
+
     if is_hinge(word, at) { found.push(at) }
   }
 
