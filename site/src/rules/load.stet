@@ -91,6 +91,6 @@ pub fn Load.after(self, hallway: Hallway, move: Move) -> Load? {
   if @refusal(hallway, move) is not none { return none }
   match move {
     :carry(carry) => Load { word: @word, squares: pose.moved(@squares, carry) }
-    :respell(word) => Load { word, squares: @squares }
+    :respell(word) => Load { word, squares: copy @squares }
   }
 }
