@@ -1,0 +1,181 @@
+// The twelve floors of the house, from the bottom up. Plan.read explains the drawings.
+import ./hallway { Plan }
+import ./job { Job }
+
+// `remark` is what a mover says on arriving.
+pub data Floor { remark: Text, drawing: Text }
+
+pub type Number = Int where 1 <= it <= count
+
+pub const count = 12
+
+pub fn get(number: Number) -> read Floor { floors[number - 1] }
+
+// The floors get no more trust than any other plan, and are solved afresh each time.
+pub fn Floor.job(self) -> Job? { Job.check(@plan()) }
+
+pub fn Floor.plan(self) -> Plan { Plan.read(@drawing) }
+
+const floors: List<Floor> = [
+  Floor {
+    remark: "It won't take that corner with only one vowel. Find it another.",
+    drawing: """
+      ########=##
+      ########=##
+      ########=##
+      ########=##
+      ########=##
+      o..o####...
+      .BENCH.....
+      ######.....
+      ######o...o
+      """,
+  },
+  Floor {
+    remark: "Swing one end, slide along, then swing the other.",
+    drawing: """
+      #....#####
+      #....=====
+      #.o..#####
+      .....#####
+      ........##
+      ...CLOCK##
+      ........##
+      .....#####
+      """,
+  },
+  Floor {
+    remark: "Sometimes the change you want is two words away.",
+    drawing: """
+      .C.######
+      .R.######
+      .A.######
+      .T.######
+      .E.######
+      .S.======
+      ...######
+      ...######
+      """,
+  },
+  Floor {
+    remark: "We can lift an end over furniture, but we can't put it down there.",
+    drawing: """
+      .....#####
+      .......###
+      .oLAMPS###
+      .....#####
+      .....#####
+      #....#####
+      #....=====
+      #....#####
+      """,
+  },
+  Floor {
+    remark: "Seven letters. Who owns this much bedding?",
+    drawing: """
+      ####....#######
+      ####....=======
+      ####....#######
+      ####....#######
+      ####....#######
+      .....o..#######
+      BEDDING.#######
+      ........#######
+      """,
+  },
+  Floor {
+    remark: "Three corners, and mind the paintwork.",
+    drawing: """
+      ######.....###
+      ######........
+      ######......P.
+      ######......L.
+      ######......A.
+      #######...##N#
+      =======...##T#
+      #######...##E#
+      #######...##R#
+      """,
+  },
+  Floor {
+    remark: "The hinges that get us round the first corner may be no use at the second.",
+    drawing: """
+      #####.o..####
+      =====....####
+      #####..o.####
+      #####....####
+      ######..#####
+      ######...####
+      ######..BOOKS
+      ######......o
+      """,
+  },
+  Floor {
+    remark: "Careful. These were somebody's grandmother's.",
+    drawing: """
+      #....######
+      #..PLATES##
+      #..o.....##
+      #....######
+      .....######
+      .....======
+      .....######
+      """,
+  },
+  Floor {
+    remark: "You can always change it back into a word that we've already carried.",
+    drawing: """
+      ######o........
+      ######...o.....
+      ######......oB.
+      ######.o..#..O.
+      ######..####.X.
+      #####....###.E.
+      =====....###.S.
+      #####....######
+      #####....######
+      """,
+  },
+  Floor {
+    remark: "It's light, at least. It just doesn't go anywhere.",
+    drawing: """
+      #######....###
+      #######.......
+      #######.......
+      #######.....Bo
+      #######...##A.
+      ######...oo#S.
+      ======.....#K.
+      ######.....#E.
+      ############T.
+      """,
+  },
+  Floor {
+    remark: "Plenty of vowels, and all in the wrong places.",
+    drawing: """
+      .H.#....######
+      .E.#....======
+      .A.#....######
+      .T.###.#######
+      .E......######
+      .R......######
+      ....#...######
+      ....#...######
+      """,
+  },
+  Floor {
+    remark: "Top floor. Of course it's the ladder.",
+    drawing: """
+      ##########=#
+      ###....###=#
+      .......###=#
+      oL.....###=#
+      .A.....###=#
+      .D#....###=#
+      .D##..##.o..
+      .E##o.......
+      .R##o.......
+      ####........
+      """,
+  },
+]
