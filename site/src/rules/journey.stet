@@ -1,0 +1,83 @@
+// One attempt at a job: every move so far, and how the word lay after each.
+import ./job { Job }
+import ./load { Load, Move, Refusal }
+import ./pose
+import ./words
+
+pub type Journey {
+  pub readonly job: Job,
+  pub readonly moves: List<Move>,
+  pub readonly loads: List<Load>,
+}
+  claim @loads.size == @moves.size + 1 and @loads[0] == @job.start
+  // Each load comes from the one before it, by a move that the rules allow.
+  claim every i in 0..@moves.size { @loads[i].after(@job.hallway, @moves[i]) == @loads[i + 1] }
+  claim every load in @loads { pose.fits(@job.hallway, load.squares) }
+
+pub data Step { before: Load, move: Move, after: Load }
+
+// A word that the load became, and how many moves into the journey it did so.
+pub data Rung { word: Text, moves_made: Int }
+
+pub fn Journey.new(job: Job) -> Journey { Journey { job, moves: [], loads: [job.start] } }
+
+// Makes saved moves again, up to the first that's refused.
+pub fn Journey.resume(job: Job, moves: [Move]) -> Journey {
+  var journey = Journey(job)
+  for move in moves {
+    if not journey.make(move) { break }
+  }
+
+  journey
+}
+
+pub fn Journey.load(self) -> read Load { @loads[@moves.size] }
+
+pub fn Journey.is_delivered(self) -> Bool { @load().is_on_stairs(@job.hallway) }
+
+pub fn Journey.changes(self) -> Int { job.count_changes(@moves) }
+
+pub fn Journey.refusal(self, move: Move) -> Refusal? { @load().refusal(@job.hallway, move) }
+
+pub fn Journey.step(self, index: Int) -> Step {
+  Step { before: @loads[index], move: @moves[index], after: @loads[index + 1] }
+}
+
+// Returns false if the move is refused, or the word has already been delivered.
+pub fn Journey.make(edit self, move: Move) -> Bool {
+  claim result == (not old @is_delivered() and old @refusal(move) is none)
+  claim if result { @moves == old @moves + [move] } else { identical(self, old self) }
+
+  if @is_delivered() { return false }
+  next = @load().after(@job.hallway, move) else return false
+  @moves.push(move)
+  @loads.push(next)
+  true
+}
+
+// Takes back the latest move, and returns it.
+pub fn Journey.undo(edit self) -> Step? {
+  claim @moves == (old @moves)[..max(old @moves.size - 1, 0)]
+
+  if @moves.is_empty() { return none }
+  step = @step(@moves.size - 1)
+  @moves.truncate(@moves.size - 1)
+  @loads.truncate(@loads.size - 1)
+  step
+}
+
+// The words that the load has been, in order.
+pub fn Journey.ladder(self) -> List<Rung> {
+  claim result.size == @changes() + 1
+  claim result[0].word == @job.start.word and result[result.size - 1].word == @load().word
+  claim every i in 1..result.size {
+    words.changed_position(result[i - 1].word, result[i].word) is not none
+  }
+
+  var rungs: List<Rung> = [Rung { word: @job.start.word, moves_made: 0 }]
+  for index, move in @moves {
+    if move is :respell(word) { rungs.push(Rung { word, moves_made: index + 1 }) }
+  }
+
+  rungs
+}
