@@ -1,0 +1,1 @@
+.shade { fill: #4a2c10; opacity: 0.2; }
