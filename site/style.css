@@ -5,13 +5,81 @@
 :root {
   --font-letters: Rockwell, "Roboto Slab", "Bitter", "DejaVu Serif", Georgia, serif;
   --font-heading: var(--font-letters);
-  --night: #16283b;
+  --night: #1b3149;
+  --panel: #132436;
+  --rule: #ffffff1f;
   --ivory: #fdf8ea;
+  --ink: #241d15;
   --brass: #f5c044;
-  --first-mover: #1f9e96;
-  --last-mover: #e2622f;
+  --first-mover: #17948c;
+  --first-skin: #f0c3a0;
+  --last-mover: #dc5a28;
+  --last-skin: #a8704a;
 }
 
-body { background: var(--night); }
+html, body { background: var(--panel); }
 
-svg[role="img"] { height: 85dvh; }
+.page {
+  --card: var(--panel);
+  --popover: var(--panel);
+  display: grid;
+  grid-template: auto minmax(0, 1fr) / minmax(0, 1fr);
+  height: 100dvh;
+  min-height: 32rem;
+  background: var(--panel);
+  outline: none;
+}
+
+button { touch-action: manipulation; }
+
+.masthead {
+  display: flex;
+  gap: 0.5rem;
+  align-items: center;
+  padding: 0.6rem 1.25rem;
+  border-bottom: 1px solid var(--rule);
+}
+
+h1 { margin: 0 auto 0 0; color: var(--ivory); font-size: 1.35rem; }
+
+main { display: grid; grid-template: minmax(0, 1fr) / minmax(0, 1fr) 24rem; }
+
+/* The hallway is drawn on blueprint paper. */
+.hall {
+  display: grid;
+  grid-template: minmax(0, 1fr) auto / minmax(0, 1fr);
+  gap: 0.5rem;
+  padding: 0.75rem 1rem 1rem;
+  background:
+    linear-gradient(#ffffff08 1px, transparent 0) 0 0 / 24px 24px,
+    linear-gradient(90deg, #ffffff08 1px, transparent 0) 0 0 / 24px 24px,
+    radial-gradient(#244463, var(--night) 75%);
+}
+
+.board { width: 100%; height: 100%; user-select: none; -webkit-user-select: none; }
+
+.toolbar { display: flex; gap: 1.5rem; justify-content: center; align-items: center; }
+.toolbar .group { display: flex; gap: 0.375rem; }
+.toolbar button { min-width: 2.75rem; min-height: 2.75rem; background: var(--panel); }
+.toolbar button:enabled:hover { background: #2b4a6b; }
+
+.clipboard {
+  display: flex;
+  flex-direction: column;
+  gap: 1.25rem;
+  padding: 1.25rem;
+  overflow-y: auto;
+  border-left: 1px solid var(--rule);
+}
+
+@media (max-width: 52rem) and (orientation: portrait) {
+  .page, main { display: block; height: auto; }
+  .page { min-height: 100dvh; }
+  .masthead { padding: 0.5rem 0.75rem; }
+  h1 { font-size: 1rem; }
+  .hall { display: block; padding: 0.25rem 0.25rem 0.75rem; }
+  .board { display: block; height: auto; max-height: 52dvh; margin-bottom: 0.25rem; }
+  .toolbar { gap: 0.75rem; }
+  .toolbar .group { gap: 0.25rem; }
+  .clipboard { gap: 0.9rem; padding: 0.75rem; border: 0; }
+}

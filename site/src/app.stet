@@ -1,18 +1,24 @@
-import ./picture/canvas
-import ./picture/scenery { Scenery }
-import ./picture/word { Word }
-import ./rules/floors
+import ./parts/board { Board }
+import ./parts/speech { Speech }
+import ./parts/toolbar { Toolbar }
+import ./state/game
+import ./state/keys
 
 view Page() {
-  live job = floors.get(1).job()
-
-  <main class="game dark">
-    <h1>"Carry the Word Ladder"</h1>
-    if @job is some(job) {
-      <svg viewBox={canvas.view_box(job.hallway)} role="img" aria-label="The hallway">
-        <Scenery hallway={job.hallway}/>
-        <Word word={job.start.word} points={job.start.squares.map(canvas.middle_of)}/>
-      </svg>
+  <div class="page dark" on.keydown={keys.press(event)}>
+    <header class="masthead">
+      <h1>"Carry the Word Ladder"</h1>
+    </header>
+    if game.trip is some(trip) {
+      <main>
+        <section class="hall">
+          <Board trip={trip}/>
+          <Toolbar trip={trip}/>
+        </section>
+        <aside class="clipboard">
+          <Speech remark={game.remark}/>
+        </aside>
+      </main>
     }
-  </main>
+  </div>
 }

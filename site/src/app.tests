@@ -1,8 +1,46 @@
-import test_tabs { css, open_tab }
+import test_tabs { css, wait }
+import ./helpers { across, open, place_of, places, press_all, remark, spelling }
 
-test "the first floor shows its word, its stairs and its furniture" with test_tabs {
-  tab = open_tab("/")
-  expect tab.texts(css(".letter")) == ["B", "E", "N", "C", "H"]
-  expect tab.count(css(".hinge")) == 1
+with test_tabs
+
+test "the first floor shows its word, its stairs and its furniture" {
+  tab = open("/")
+  expect spelling(tab) == "BENCH" and places(tab) == across(1, 6)
+  expect tab.texts(css(".letter:has(.hinge)")) == ["E"]
   expect tab.count(css(".stair")) == 5 and tab.count(css(".furniture")) == 4
+}
+
+test "the buttons and the arrow keys slide the word" {
+  tab = open("/")
+  tab.click("Slide left")
+  expect places(tab) == across(0, 6)
+  press_all(tab, "right right right right right right down")
+  expect places(tab) == across(6, 7)
+  tab.click("Slide up")
+  expect places(tab) == across(6, 6)
+}
+
+test "a slide into something is refused, and a mover says what it was" {
+  tab = open("/")
+  press_all(tab, "left left")
+  expect places(tab) == across(0, 6)
+  expect remark(tab) == "Zoe: Ow. That's a wall." and place_of(tab, css(".bump")) == (-1, 6)
+  tab.press("up")
+  expect remark(tab) == "Zoe: We can't put it down on the fern."
+  tab.press("right")
+  expect remark(tab).starts_with("Alf: ") and tab.count(css(".bump")) == 0
+}
+
+test "Undo takes back one move, and Start over takes back all of them" {
+  tab = open("/")
+  expect tab.is_disabled("Undo") and tab.is_disabled("Start over")
+  press_all(tab, "right right right right ctrl+z")
+  tab.click("Undo")
+  expect places(tab) == across(3, 6)
+
+  // This comes while a slide is still being played out.
+  tab.press("right")
+  wait(50ms)
+  tab.click("Start over")
+  expect places(tab) == across(1, 6)
 }

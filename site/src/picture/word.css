@@ -7,7 +7,7 @@
 .rivets { fill: none; stroke: #8a5a0c; stroke-width: 3; stroke-linecap: round; stroke-dasharray: 0 17.67; }
 
 text {
-  fill: #241d15;
+  fill: var(--ink);
   font: 700 31px var(--font-letters);
   text-anchor: middle;
   dominant-baseline: central;
@@ -23,8 +23,8 @@ text {
   70% { scale: 1.12; }
 }
 
-.first { --overalls: var(--first-mover); --skin: #f0c3a0; }
-.last { --overalls: var(--last-mover); --skin: #a8704a; }
+.first { --overalls: var(--first-mover); --skin: var(--first-skin); }
+.last { --overalls: var(--last-mover); --skin: var(--last-skin); }
 .arms { stroke: var(--overalls); stroke-width: 9; }
 .shoulders { fill: var(--overalls); stroke: #0005; }
 .skin { fill: var(--skin); }

@@ -12,18 +12,20 @@ pub view Word(word: Str, points: [Point]) {
     <Mover end={:first} letter={first} neighbor={second}/>
     <Mover end={:last} letter={last} neighbor={next_to_last}/>
     <path class="beam" d={line_through(points)}/>
-    for at, point in points key at {
-      // A consonant is always in line with its neighbors, so either of them gives its angle.
-      degrees = point.degrees_to(if at == 0 { second } else { points[at - 1] })
-      <g class="letter" transform={point.translation()}>
-        <Tile
-          letter={word[at]}
-          degrees={degrees}
-          is_hinge={words.is_hinge(word, at)}
-          key={word[at]}
-        />
-      </g>
-    }
+    <g>
+      for at, point in points key at {
+        // A consonant is always in line with its neighbors, so either of them gives its angle.
+        degrees = point.degrees_to(if at == 0 { second } else { points[at - 1] })
+        <g class="letter" transform={point.translation()}>
+          <Tile
+            letter={word[at]}
+            degrees={degrees}
+            is_hinge={words.is_hinge(word, at)}
+            key={word[at]}
+          />
+        </g>
+      }
+    </g>
   </g>
 }
 

@@ -12,6 +12,12 @@ pub type Carry = slide(Direction) | swing(Swing)
 
 pub type Obstacle = wall(Square) | furniture(Square) | itself(Square)
 
+pub fn Obstacle.square(self) -> Square {
+  match self {
+    :wall(square) | :furniture(square) | :itself(square) => square
+  }
+}
+
 pub fn Swing.moves(self, at: Int) -> Bool {
   if @end == :first { at < @hinge } else { at > @hinge }
 }

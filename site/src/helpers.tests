@@ -1,0 +1,44 @@
+import test_tabs { BrowserTab, css, open_tab, role, wait }
+
+pub fn open(address: Str) -> BrowserTab {
+  tab = open_tab(address)
+  settle()
+  tab
+}
+
+// Long enough for a hallway to be checked, and for every move to be played out.
+pub fn settle() { wait(1s) }
+
+pub fn spelling(tab: BrowserTab) -> Text {
+  settle()
+  tab.texts(css(".word .letter")).join("")
+}
+
+// The squares that the letters are drawn on, as (x, y).
+pub fn places(tab: BrowserTab) -> List<(Int, Int)> {
+  settle()
+  List.filled_by(
+    tab.count(css(".word .letter")),
+    at => place_of(tab, css(".word .letter:nth-of-type({at + 1})")),
+  )
+}
+
+// Reads a transform such as "translate(60 120)". A square is 60 units wide.
+pub fn place_of(tab: BrowserTab, target: Str) -> (Int, Int) {
+  transform = tab.attribute(target, "transform") else panic("it has no transform")
+  (x, y) = transform.replace("translate(", "").replace(")", "").cut(' ')
+  (squares(x), squares(y else ""))
+}
+
+fn squares(units: Str) -> Int {
+  ((units.to_float() else panic("that's no number")) / 60.0).round().to_int_clamped(-9, 99)
+}
+
+// Five letters from left to right.
+pub fn across(x: Int, y: Int) -> List<(Int, Int)> { List.filled_by(5, at => (x + at, y)) }
+
+pub fn remark(tab: BrowserTab) -> Text { tab.texts(css(".speech p")).join("") }
+
+pub fn press_all(tab: BrowserTab, keys: Str) {
+  for key in keys.words() { tab.press(key) }
+}

@@ -1,0 +1,34 @@
+// The buttons under the hallway.
+import icons { Icon }
+import ../rules/grid { Direction }
+import ../rules/journey { Journey }
+import ../state/game
+
+pub view Toolbar(trip: Journey) {
+  <div class="toolbar">
+    <div class="group" role="group" aria-label="Slide">
+      <SlideButton direction={:left}><Icon name={icons.arrow_left}/></SlideButton>
+      <SlideButton direction={:up}><Icon name={icons.arrow_up}/></SlideButton>
+      <SlideButton direction={:down}><Icon name={icons.arrow_down}/></SlideButton>
+      <SlideButton direction={:right}><Icon name={icons.arrow_right}/></SlideButton>
+    </div>
+    <div class="group">
+      <button aria-label="Undo" disabled={trip.moves.is_empty()} on.click={game.undo()}>
+        <Icon name={icons.undo_2}/><span class="wide-only">"Undo"</span>
+      </button>
+      <button aria-label="Start over" disabled={trip.moves.is_empty()} on.click={game.start_over()}>
+        <Icon name={icons.skip_back}/><span class="wide-only">"Start over"</span>
+      </button>
+    </div>
+  </div>
+}
+
+view SlideButton(direction: Direction, children: view()) {
+  <button
+    class="icon"
+    aria-label="Slide {direction.name}"
+    on.click={game.attempt(:carry(:slide(direction)))}
+  >
+    children()
+  </button>
+}

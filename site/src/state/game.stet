@@ -1,0 +1,57 @@
+// The journey that's being played, and everything that the player can do to it.
+import ../rules/floors
+import ../rules/grid { Square }
+import ../rules/journey { Journey }
+import ../rules/load { Move, Refusal }
+import ./remarks { Remark }
+import ./stage
+
+// The latest refusal. Its number lets the same bump be shown twice in a row.
+pub data Bump { number: Int, square: Square }
+
+pub var trip: Journey? = floors.get(1).job().map(job => Journey(job))
+pub var bump: Bump? = none
+var greeting = Remark { speaker: :first, text: floors.get(1).remark }
+var complaint: Remark? = none
+
+pub live remark = @complaint else @greeting
+
+// Makes a move, or has a mover say why it can't be made.
+pub fn attempt(move: Move) {
+  edit current = @trip else return
+  if current.is_delivered() { return }
+  if current.refusal(move) is some(refusal) { return complain(move, refusal) }
+  _ = current.make(move)
+  stage.play(current.step(current.moves.size - 1))
+  moved_on()
+}
+
+pub fn undo() {
+  edit current = @trip else return
+  stage.play(current.undo() else return, is_backward: true)
+  moved_on()
+}
+
+pub fn start_over() {
+  current = @trip else return
+  @trip = Journey(current.job)
+  stage.clear()
+  moved_on()
+}
+
+fn moved_on() {
+  @complaint = none
+  @bump = none
+}
+
+fn complain(move: Move, refusal: Refusal) {
+  load = @trip?.load() else return
+  @complaint = remarks.on_refusal(load.word, move, refusal)
+  square = match refusal {
+    :blocked(obstacle) => obstacle.square()
+    :not_a_hinge(at) | :bent_vowel(at) => load.squares[at]
+    :not_one_letter | :unknown_word => return
+  }
+
+  @bump = Bump { number: (@bump?.number else 0) + 1, square }
+}

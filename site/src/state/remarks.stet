@@ -1,0 +1,33 @@
+// What the movers say. Alf carries the first letter, and Zoe the last.
+import ../picture/furniture
+import ../rules/load { Move, Refusal }
+import ../rules/pose { End }
+import ../rules/words
+
+pub data Remark { speaker: End, text: Text }
+
+pub table name_of(end: End) -> Str {
+  :first => "Alf"
+  :last  => "Zoe"
+}
+
+pub fn on_refusal(word: Str, move: Move, refusal: Refusal) -> Remark {
+  speaker: End = if move is :carry(:swing(swing)) { swing.end } else { :last }
+  Remark { speaker, text: reason(word, move, refusal) }
+}
+
+fn reason(word: Str, move: Move, refusal: Refusal) -> Text {
+  match refusal {
+    :blocked(:wall(_)) if move is :carry(:swing(_)) => "No room to swing. I'd go through the wall."
+    :blocked(:wall(_)) => "Ow. That's a wall."
+    :blocked(:furniture(square)) => "We can't put it down on {furniture.piece_on(square).label}."
+    :blocked(:itself(_)) => "It won't fold onto itself."
+    :not_a_hinge(at) if words.is_vowel(word[at]) =>
+      "That {Char(word[at])} is on the end, so there's nothing to swing from it."
+    :not_a_hinge(at) => "{Char(word[at])} is a consonant. It only bends at a vowel."
+    :bent_vowel(at) =>
+      "It's bent at that {Char(word[at])}. Straighten it before you put in a consonant."
+    :not_one_letter => "It has to change by exactly one letter."
+    :unknown_word => "That's not one of our words. Try one from the list."
+  }
+}
