@@ -42,6 +42,8 @@ button { touch-action: manipulation; }
 
 h1 { margin: 0 auto 0 0; color: var(--ivory); font-size: 1.35rem; }
 
+h2 { margin: 0; color: var(--ivory); font-size: 1rem; }
+
 main { display: grid; grid-template: minmax(0, 1fr) / minmax(0, 1fr) 24rem; }
 
 /* The hallway is drawn on blueprint paper. */

@@ -1,5 +1,6 @@
 import ./parts/board { Board }
 import ./parts/speech { Speech }
+import ./parts/speller { Speller }
 import ./parts/toolbar { Toolbar }
 import ./state/game
 import ./state/keys
@@ -17,6 +18,7 @@ view Page() {
         </section>
         <aside class="clipboard">
           <Speech remark={game.remark}/>
+          <Speller load={trip.load()}/>
         </aside>
       </main>
     }

@@ -7,7 +7,7 @@ test "the first floor shows its word, its stairs and its furniture" {
   tab = open("/")
   expect spelling(tab) == "BENCH" and places(tab) == across(1, 6)
   expect tab.texts(css(".letter:has(.hinge)")) == ["E"]
-  expect tab.count(css(".stair")) == 5 and tab.count(css(".furniture")) == 4
+  expect tab.count(css(".stair")) == 5 and tab.count(css(".furniture")) == 5
 }
 
 test "the buttons and the arrow keys slide the word" {

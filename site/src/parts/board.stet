@@ -13,7 +13,7 @@ pub view Board(trip: Journey) {
 
   <svg class="board" viewBox={canvas.view_box(@hallway)} role="group" aria-label="The hallway">
     <Scenery hallway={@hallway}/>
-    <Word word={@sprite.word} points={@sprite.points}/>
+    <Word word={@sprite.word} points={@sprite.points} picked={game.picked}/>
     if game.bump is some(bump) {
       <g class="bump" transform={middle_of(bump.square).translation()} key={bump.number}>
         <rect x="-28" y="-28" width="56" height="56" rx="10"/>

@@ -30,3 +30,5 @@ text {
 .skin { fill: var(--skin); }
 .cap { fill: color-mix(in srgb, var(--overalls) 62%, black); stroke: #fff8; }
 .button { fill: #fffc; }
+
+.picked { fill: #ffffff80; stroke: #1560bd; stroke-width: 4; }

@@ -3,7 +3,7 @@ import ../rules/pose { End }
 import ../rules/words
 import ./canvas { Point, line_through }
 
-pub view Word(word: Str, points: [Point]) {
+pub view Word(word: Str, points: [Point], picked: Int? = none) {
   [first, second, ..] = points else return
   [.., next_to_last, last] = points else return
 
@@ -17,6 +17,7 @@ pub view Word(word: Str, points: [Point]) {
         // A consonant is always in line with its neighbors, so either of them gives its angle.
         degrees = point.degrees_to(if at == 0 { second } else { points[at - 1] })
         <g class="letter" transform={point.translation()}>
+          if picked == at { <circle class="picked" r="34"/> }
           <Tile
             letter={word[at]}
             degrees={degrees}

@@ -24,7 +24,7 @@ const floors: List<Floor> = [
       ########=##
       ########=##
       ########=##
-      ########=##
+      ########=.o
       o..o####...
       .BENCH.....
       ######.....

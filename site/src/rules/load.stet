@@ -50,7 +50,7 @@ pub fn Load.refusal(self, hallway: Hallway, move: Move) -> Refusal? {
   }
 }
 
-fn Load.spelling_refusal(self, word: Str) -> Refusal? {
+pub fn Load.spelling_refusal(self, word: Str) -> Refusal? {
   at = words.changed_position(@word, word) else return :not_one_letter
   if @is_bent_at(at) and not words.is_vowel(word[at]) { return :bent_vowel(at) }
   if words.is_word(word) { none } else { :unknown_word }

@@ -1,8 +1,10 @@
 // The journey that's being played, and everything that the player can do to it.
 import ../rules/floors
-import ../rules/grid { Square }
+import ../rules/grid { Square, Turn }
 import ../rules/journey { Journey }
 import ../rules/load { Move, Refusal }
+import ../rules/pose { End, Swing }
+import ../rules/words
 import ./remarks { Remark }
 import ./stage
 
@@ -11,6 +13,10 @@ pub data Bump { number: Int, square: Square }
 
 pub var trip: Journey? = floors.get(1).job().map(job => Journey(job))
 pub var bump: Bump? = none
+
+// The letter that the keyboard changes, or swings the word around.
+pub var picked: Int? = none
+
 var greeting = Remark { speaker: :first, text: floors.get(1).remark }
 var complaint: Remark? = none
 
@@ -24,6 +30,27 @@ pub fn attempt(move: Move) {
   _ = current.make(move)
   stage.play(current.step(current.moves.size - 1))
   moved_on()
+}
+
+// Picks a letter, or lets go of it if it was picked already.
+pub fn pick(at: Int) {
+  if at >= (@trip?.load().word.size else 0) { return }
+  @picked = if @picked == at { none } else { at }
+}
+
+pub fn type_letter(letter: u8) {
+  at = @picked else return ask_for_a_pick()
+  word = @trip?.load().word else return
+  attempt(:respell(words.with_letter(word, at, letter)))
+}
+
+pub fn swing_at_picked(end: End, turn: Turn) {
+  hinge = @picked else return ask_for_a_pick()
+  attempt(:carry(:swing(Swing { hinge, end, turn })))
+}
+
+fn ask_for_a_pick() {
+  @complaint = Remark { speaker: :first, text: "Which letter? Click one, or press its number." }
 }
 
 pub fn undo() {

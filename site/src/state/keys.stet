@@ -1,23 +1,50 @@
 // The keyboard. One list of commands serves both the keys and the help sheet.
 import widgets/shortcuts { Command }
-import ../rules/grid { Direction }
+import ../rules/grid { Direction, Turn }
+import ../rules/pose { End }
 import ./game
 
-pub type Action = slide(Direction) | undo
+pub type Action = slide(Direction) | swing(End, Turn) | undo
 
 pub const commands: List<Command<Action>> = [
   Command { id: :slide(:left), label: "Slide left", keys: "left" },
   Command { id: :slide(:right), label: "Slide right", keys: "right" },
   Command { id: :slide(:up), label: "Slide up", keys: "up" },
   Command { id: :slide(:down), label: "Slide down", keys: "down" },
+  Command {
+    id: :swing(:first, :counterclockwise),
+    label: "Swing Alf's end counterclockwise",
+    keys: "[",
+  },
+  Command { id: :swing(:first, :clockwise), label: "Swing Alf's end clockwise", keys: "]" },
+  Command {
+    id: :swing(:last, :counterclockwise),
+    label: "Swing Zoe's end counterclockwise",
+    keys: ",",
+  },
+  Command { id: :swing(:last, :clockwise), label: "Swing Zoe's end clockwise", keys: "." },
   Command { id: :undo, label: "Undo", keys: "mod+z" },
 ]
 
 var listener = shortcuts.Listener()
 
 pub fn press(event: KeyEvent) {
-  match @listener.press(event, commands) else return {
+  match @listener.press(event, commands) else return type_character(event) {
     :slide(direction) => game.attempt(:carry(:slide(direction)))
+    :swing(end, turn) => game.swing_at_picked(end, turn)
     :undo => game.undo()
   }
+}
+
+// A digit picks a letter of the word, and a letter replaces the one that's picked.
+fn type_character(event: KeyEvent) {
+  if event.ctrl or event.meta or event.alt or event.repeat { return }
+  [character] = event.key.upper_ascii().bytes else return
+  match character {
+    '1'..='9' => game.pick(Int(character - '1'))
+    'A'..='Z' => game.type_letter(character)
+    else => return
+  }
+
+  event.prevent_default()
 }
