@@ -7,3 +7,8 @@
 }
 
 @keyframes fade { to { opacity: 0; } }
+
+/* A drag on the board mustn't scroll the page. */
+.board { outline: none; touch-action: none; }
+.grip { fill: transparent; cursor: grab; }
+.grip:active { cursor: grabbing; }

@@ -1,23 +1,69 @@
 // The hallway while it's being played.
-import ../picture/canvas { middle_of }
+import ../picture/canvas { Point, middle_of }
 import ../picture/motion
 import ../picture/scenery { Scenery }
 import ../picture/word { Word }
 import ../rules/journey { Journey }
+import ../rules/load { Load }
 import ../state/game
+import ../state/pointer { Grip }
 import ../state/stage
+import ./handles { Ghost, Handles, Tracks }
 
 pub view Board(trip: Journey) {
   live hallway = trip.job.hallway
-  live sprite = stage.sprite else motion.at_rest(trip.load())
+  live load = trip.load()
+  live sprite = stage.sprite else motion.at_rest(@load)
+  live is_waiting = stage.is_still and not trip.is_delivered()
 
-  <svg class="board" viewBox={canvas.view_box(@hallway)} role="group" aria-label="The hallway">
+  // A drag that was going on when the last board went away never heard its end.
+  task forget_old_drag { pointer.cancel() }
+
+  <svg
+    class="board"
+    viewBox={canvas.view_box(@hallway)}
+    role="group"
+    aria-label="The hallway"
+    tabindex="-1"
+    on.pointermove={pointer.move_to(canvas.under_pointer(@hallway, event), event.id)}
+    on.pointerup={pointer.release(event.id)}
+    on.pointercancel={pointer.cancel()}
+  >
     <Scenery hallway={@hallway}/>
+    if @is_waiting { <Tracks hallway={@hallway} load={@load}/> }
+    if pointer.aim is some(swing) {
+      <Ghost hallway={@hallway} load={@load} swing={swing}/>
+    }
     <Word word={@sprite.word} points={@sprite.points} picked={game.picked}/>
+    <Grips load={@load}/>
+    if @is_waiting { <Handles hallway={@hallway} load={@load}/> }
     if game.bump is some(bump) {
       <g class="bump" transform={middle_of(bump.square).translation()} key={bump.number}>
         <rect x="-28" y="-28" width="56" height="56" rx="10"/>
       </g>
     }
   </svg>
+}
+
+// Unseen circles over the movers and the letters, for the pointer to take hold of.
+view Grips(load: Load) {
+  live points = load.squares.map(middle_of)
+  live last = @points.size - 1
+
+  <GripCircle grip={:mover(:first)} at={@points[0].toward(@points[1], -0.8)}/>
+  <GripCircle grip={:mover(:last)} at={@points[@last].toward(@points[@last - 1], -0.8)}/>
+  for at, point in @points key at { <GripCircle grip={:letter(at)} at={point}/> }
+}
+
+view GripCircle(grip: Grip, at: Point) {
+  <circle
+    class="grip"
+    cx={at.x}
+    cy={at.y}
+    r="32"
+    on.pointerdown={if event.button == 0 { pointer.grab(grip, event.id) }}
+    // With this, the circle keeps the pointer for the whole drag, and its moves bubble to the
+    // board.
+    on.pointermove={}
+  />
 }

@@ -57,3 +57,13 @@ pub fn view_box(hallway: Hallway) -> Text {
   (width, height) = size_of(hallway)
   "{-margin} {-margin} {width} {height}"
 }
+
+// The drawing is as large as will fit in its element, and is centered there.
+pub fn under_pointer(hallway: Hallway, event: PointerEvent) -> Point {
+  (width, height) = size_of(hallway)
+  scale = max(width / event.width, height / event.height)
+  Point {
+    x: (event.x - event.width / 2.0) * scale + width / 2.0 - margin,
+    y: (event.y - event.height / 2.0) * scale + height / 2.0 - margin,
+  }
+}

@@ -1,4 +1,5 @@
 // Where to draw the letters, at rest or partway through a move.
+import ../rules/grid { Turn }
 import ../rules/journey { Step }
 import ../rules/load { Load }
 import ./canvas { Point, middle_of }
@@ -19,16 +20,18 @@ pub fn during(step: Step, progress: F64) -> Sprite {
     }
     :carry(:swing(swing)) => {
       hinge = middle_of(step.before.squares[swing.hinge])
-      quarters = if swing.turn == :clockwise { eased(progress) } else { -eased(progress) }
+      angle = quarters(swing.turn) * eased(progress)
       for at in 0..sprite.points.size {
-        if swing.moves(at) {
-          sprite.points[at] = sprite.points[at].turned(hinge, quarters)
-        }
+        if swing.moves(at) { sprite.points[at] = sprite.points[at].turned(hinge, angle) }
       }
     }
   }
 
   sprite
+}
+
+pub fn quarters(turn: Turn) -> F64 {
+  if turn == :clockwise { 1.0 } else { -1.0 }
 }
 
 fn eased(progress: F64) -> F64 { progress * progress * (3.0 - 2.0 * progress) }

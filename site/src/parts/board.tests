@@ -1,0 +1,128 @@
+import test_tabs { BrowserTab, css }
+import ../helpers { across, open, place_of, places, press_all, remark, settle, spelling }
+
+with test_tabs
+
+const board = css(".board")
+
+// These are in squares, and a square is 60 units wide.
+fn point_at(tab: BrowserTab, x: F64, y: F64) { tab.point_at(board, x * 60.0, y * 60.0) }
+
+fn hold(tab: BrowserTab, x: F64, y: F64) {
+  point_at(tab, x, y)
+  tab.pointer_down()
+}
+
+// BEACH lies from (6, 6) to (10, 6), with its A under the stairs.
+fn at_the_corner() -> BrowserTab {
+  tab = open("/")
+  press_all(tab, "right right right right right")
+  tab.click("BEACH")
+  settle()
+  tab
+}
+
+test "there's a handle at the end of each swing that's clear, and nowhere else" {
+  tab = at_the_corner()
+  expected = [
+    ("Swing Alf counterclockwise around letter 2, E", (7, 7)),
+    ("Swing Zoe counterclockwise around letter 3, A", (8, 4)),
+    ("Swing Alf counterclockwise around letter 3, A", (8, 8)),
+    ("Swing Zoe clockwise around letter 3, A", (8, 8)),
+  ]
+  expect tab.count(css(".handle")) == expected.size
+  for (label, landing) in expected { expect place_of(tab, label) == landing }
+}
+
+test "a handle shows its swing as a ghost, and makes it when it's clicked" {
+  tab = at_the_corner()
+  tab.hover("Swing Zoe counterclockwise around letter 3, A")
+  expect tab.texts(css(".ghost-word text")) == ["C", "H"]
+  expect place_of(tab, css(".ghost-word g:last-of-type")) == (8, 4)
+  tab.click("Swing Zoe counterclockwise around letter 3, A")
+  expect places(tab) == [(6, 6), (7, 6), (8, 6), (8, 5), (8, 4)]
+  expect tab.count(css(".ghost-word")) == 0
+}
+
+test "a ghost goes when a key changes the word under the pointer" {
+  tab = at_the_corner()
+  tab.hover("Swing Zoe counterclockwise around letter 3, A")
+  expect tab.count(css(".ghost-word")) == 1
+  press_all(tab, "3 n")
+  expect spelling(tab) == "BENCH" and tab.count(css(".ghost-word")) == 0
+}
+
+test "two handles on one square can each be clicked" {
+  set_time_limit(120s)
+  (width, height) = each((1280, 800), (390, 800))
+  tab = at_the_corner()
+  tab.resize(width, height)
+  tab.click("Swing Alf counterclockwise around letter 3, A")
+  expect places(tab)[0] == (8, 8)
+  tab.click("Undo")
+  settle()
+  tab.click("Swing Zoe clockwise around letter 3, A")
+  expect places(tab)[4] == (8, 8)
+}
+
+test "dragging a letter slides the word as far as it will go" {
+  tab = open("/")
+  hold(tab, 3.0, 6.0)
+  point_at(tab, 5.2, 6.1)
+  expect places(tab) == across(3, 6)
+  point_at(tab, 10.0, 7.0)
+  tab.pointer_up()
+  expect places(tab) == across(6, 7)
+  expect tab.count(css(".word .picked")) == 0
+
+  // The pointer has let go.
+  point_at(tab, 7.0, 6.0)
+  expect places(tab) == across(6, 7)
+}
+
+test "a click on a letter picks it" {
+  tab = open("/")
+  hold(tab, 3.0, 6.0)
+  tab.pointer_up()
+  expect tab.texts(css(".letter:has(.picked)")) == ["N"]
+  tab.press("a")
+  expect spelling(tab) == "BEACH"
+}
+
+test "dragging a mover swings their end when the pointer lets go" {
+  tab = at_the_corner()
+  hold(tab, 5.2, 6.0)
+  point_at(tab, 7.0, 7.0)
+  expect tab.texts(css(".ghost-word text")) == ["B"] and places(tab) == across(6, 6)
+  point_at(tab, 8.0, 8.2)
+  tab.pointer_up()
+  expect places(tab) == [(8, 8), (8, 7), (8, 6), (9, 6), (10, 6)]
+}
+
+test "a mover who's dragged back to where they were stays put" {
+  tab = at_the_corner()
+  hold(tab, 5.2, 6.0)
+  point_at(tab, 7.0, 7.0)
+  point_at(tab, 5.5, 6.0)
+  tab.pointer_up()
+  expect places(tab) == across(6, 6)
+}
+
+test "a mover who's dragged into a wall shows it, and refuses" {
+  tab = at_the_corner()
+  hold(tab, 5.2, 6.0)
+  point_at(tab, 7.0, 5.0)
+  expect place_of(tab, css(".ghost-word.blocked .cross")) == (7, 5)
+  tab.pointer_up()
+  expect places(tab) == across(6, 6)
+  expect remark(tab) == "Alf: No room to swing. I'd go through the wall."
+}
+
+test "a touch that's interrupted swings nothing" {
+  tab = at_the_corner()
+  tab.finger_down(board, 312.0, 360.0)
+  tab.finger_move(board, 420.0, 420.0)
+  expect tab.count(css(".ghost-word")) == 1
+  tab.cancel_touch()
+  expect places(tab) == across(6, 6) and tab.count(css(".ghost-word")) == 0
+}

@@ -1,0 +1,106 @@
+// The round buttons on the floor, one wherever an end of the word can be swung to.
+import ../picture/canvas { Point, middle_of }
+import ../picture/motion
+import ../rules/hallway { Hallway }
+import ../rules/load { Load }
+import ../rules/pose { Swing }
+import ../state/game
+import ../state/gestures { Reach }
+import ../state/pointer
+import ../state/remarks
+
+pub view Handles(hallway: Hallway, load: Load) {
+  live clear = gestures.reaches(hallway, load).filter(reach => reach.is_clear)
+
+  <g class="handles">
+    for reach in @clear {
+      <Handle swing={reach.swing} at={spread_out(reach, @clear)} label={label(load, reach.swing)}/>
+    }
+  </g>
+}
+
+// The dotted lines that lead from the ends of the word to their handles.
+pub view Tracks(hallway: Hallway, load: Load) {
+  for reach in gestures.reaches(hallway, load) if reach.is_clear {
+    <path class="track {reach.swing.end.name}" d={track(load, reach.swing)}/>
+  }
+}
+
+// Two swings may land on one square, and then their handles share it.
+fn spread_out(reach: Reach, all: [Reach]) -> Point {
+  middle = middle_of(reach.landing)
+  sharing = all.filter(other => other.landing == reach.landing)
+  if sharing.size < 2 { return middle }
+  place = sharing.find(reach) else panic("a reach isn't among its own kind")
+  Point { x: middle.x - 13.0, y: middle.y - 13.0 }.turned(
+    middle,
+    4.0 * F64(place) / F64(sharing.size),
+  )
+}
+
+fn label(load: Load, swing: Swing) -> Text {
+  "Swing {remarks.name_of(swing.end)} {swing.turn.name} around letter {swing.hinge + 1}, {Char(load.word[swing.hinge])}"
+}
+
+// The quarter circle that the end of the word follows.
+fn track(load: Load, swing: Swing) -> Text {
+  tip = middle_of(gestures.tip(load.squares, swing.end))
+  hinge = middle_of(load.squares[swing.hinge])
+  radius = tip.distance_to(hinge).round()
+  landing = tip.turned(hinge, motion.quarters(swing.turn))
+  "M {tip.text()} A {radius} {radius} 0 0 {if swing.turn == :clockwise { 1 } else { 0 }} {landing.text()}"
+}
+
+view Handle(swing: Swing, at: Point, label: Str) {
+  fn choose() {
+    pointer.aim_at(none)
+    game.attempt(:carry(:swing(swing)))
+  }
+
+  <g
+    class="handle {swing.end.name}"
+    transform={at.translation()}
+    role="button"
+    tabindex="0"
+    aria-label={label}
+    on.click={choose()}
+    on.keydown.enter={choose()}
+    on.keydown.space.prevent={choose()}
+    on.pointerenter={pointer.aim_at(swing)}
+    on.pointerleave={pointer.aim_at(none)}
+    on.focus={pointer.aim_at(swing)}
+    on.blur={pointer.aim_at(none)}
+  >
+    <circle class="touch-area" r="24"/>
+    <circle class="knob" r="17"/>
+    <path
+      class="arrow"
+      transform="scale({motion.quarters(swing.turn)} 1)"
+      d="M 7 5 A 8.5 8.5 0 1 1 7.5 -4 M 8.5 -10 v 6.5 h -6.5"
+    />
+  </g>
+}
+
+// Where a swing would leave the letters, and any wall that they'd hit on the way.
+pub view Ghost(hallway: Hallway, load: Load, swing: Swing) {
+  live squares = pose.moved(load.squares, :swing(swing))
+  live obstacle = pose.obstacle(hallway, load.squares, :swing(swing))
+
+  <g class="ghost-word" class.blocked={@obstacle is not none} aria-hidden="true">
+    <path class="sweep" d="{track(load, swing)} L {middle_of(load.squares[swing.hinge]).text()} Z"/>
+    for at, square in @squares key at {
+      if not swing.moves(at) { continue }
+      <g transform={middle_of(square).translation()}>
+        <rect x="-24" y="-24" width="48" height="48" rx="6"/>
+        <text>"{Char(load.word[at])}"</text>
+      </g>
+    }
+    if @obstacle is some(found) {
+      <path
+        class="cross"
+        transform={middle_of(found.square()).translation()}
+        d="M -15 -15 l 30 30 m 0 -30 l -30 30"
+      />
+    }
+  </g>
+}

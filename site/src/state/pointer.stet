@@ -1,0 +1,93 @@
+// Dragging and tapping the word.
+import ../picture/canvas { Point }
+import ../rules/grid { Square }
+import ../rules/load { Load }
+import ../rules/pose { End, Swing }
+import ./game
+import ./gestures
+
+pub type Grip = letter(Int) | mover(End)
+
+// `id` is the finger that's dragging, and `square` is the last one that it was over.
+data Drag { id: Int, grip: Grip, square: Square, has_moved: Bool = false }
+
+var drag: Drag? = none
+
+// An aim lapses as soon as the word moves or changes, which a key can make it do at any time.
+data Aim { swing: Swing, load: Load }
+
+var latest_aim: Aim? = none
+
+// The swing that the player is about to make, which is drawn as a ghost.
+pub live aim: Swing? = if @latest_aim is some(latest) and latest == aim_for(latest.swing) {
+  latest.swing
+} else {
+  none
+}
+
+fn aim_for(swing: Swing?) -> Aim? {
+  trip = try game.trip
+  Aim { swing: try swing, load: trip.load() }
+}
+
+pub fn grab(grip: Grip, id: Int) {
+  load = game.trip?.load() else return
+  square = match grip {
+    :letter(at) => load.squares[at]
+    :mover(end) => gestures.tip(load.squares, end)
+  }
+
+  @drag = Drag { id, grip, square }
+  @latest_aim = none
+}
+
+pub fn move_to(point: Point, id: Int) {
+  trip = game.trip else return
+  edit held = @drag else return
+  if held.id != id { return }
+  match held.grip {
+    :mover(end) =>
+      @latest_aim = aim_for(gestures.swing_toward(trip.job.hallway, trip.load(), end, point))
+    :letter(at) => if point.square() != held.square {
+      held.square = point.square()
+      held.has_moved = true
+      pull(at, point.square())
+    }
+  }
+}
+
+// Slides the word until the letter is on the target, or can get no closer.
+fn pull(at: Int, target: Square) {
+  loop {
+    trip = game.trip else return
+    if trip.is_delivered() { return }
+    wanted = gestures.slides_toward(trip.load().squares[at], target)
+    direction = wanted.first_where(way => trip.refusal(:carry(:slide(way))) is none) else {
+      // Trying it anyway shows what's in the way.
+      return game.attempt(:carry(:slide(wanted.first() else return)))
+    }
+
+    game.attempt(:carry(:slide(direction)))
+  }
+}
+
+pub fn release(id: Int) {
+  held = copy @drag else return
+  if held.id != id { return }
+  match held.grip {
+    :letter(at) => if not held.has_moved { game.pick(at) }
+    :mover(_) => if @aim is some(swing) { game.attempt(:carry(:swing(swing))) }
+  }
+
+  cancel()
+}
+
+pub fn cancel() {
+  @drag = none
+  @latest_aim = none
+}
+
+// For a pointer or a focus that's resting on a handle.
+pub fn aim_at(swing: Swing?) {
+  if @drag is none { @latest_aim = aim_for(swing) }
+}
