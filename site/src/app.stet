@@ -1,9 +1,8 @@
-import ./parts/board { Board }
-import ./parts/speech { Speech }
-import ./parts/speller { Speller }
-import ./parts/toolbar { Toolbar }
+import ./parts/delivery { Delivery }
+import ./parts/play { Play }
 import ./state/game
 import ./state/keys
+import ./state/stage
 
 view Page() {
   <div class="page dark" on.keydown={keys.press(event)}>
@@ -11,16 +10,11 @@ view Page() {
       <h1>"Carry the Word Ladder"</h1>
     </header>
     if game.trip is some(trip) {
-      <main>
-        <section class="hall">
-          <Board trip={trip}/>
-          <Toolbar trip={trip}/>
-        </section>
-        <aside class="clipboard">
-          <Speech remark={game.remark}/>
-          <Speller load={trip.load()}/>
-        </aside>
-      </main>
+      if trip.is_delivered() and stage.is_still {
+        <Delivery trip={trip}/>
+      } else {
+        <Play trip={trip}/>
+      }
     }
   </div>
 }

@@ -42,3 +42,9 @@ pub fn remark(tab: BrowserTab) -> Text { tab.texts(css(".speech p")).join("") }
 pub fn press_all(tab: BrowserTab, keys: Str) {
   for key in keys.words() { tab.press(key) }
 }
+
+// Takes a word that's hinged in the middle up the first floor's stairs, in 11 moves.
+pub fn carry_beach_upstairs(tab: BrowserTab) {
+  press_all(tab, "right right right right right 3 , [ up up up up")
+  settle()
+}

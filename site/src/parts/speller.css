@@ -21,6 +21,6 @@ p { margin: 0; font-size: 0.85rem; line-height: 2.25rem; }
 .option.picked { box-shadow: 0 0 0 2px var(--ivory); }
 .option.locked { border-style: dashed; background: none; opacity: 0.65; cursor: not-allowed; }
 
-.spelling { color: var(--ivory); font: 700 0.95rem var(--font-letters); letter-spacing: 0.05em; }
+.spelling { color: var(--ivory); font: 700 var(--spelling-size, 0.95rem) var(--font-letters); letter-spacing: 0.05em; }
 .brass { color: var(--brass); }
 .changed { text-decoration: underline 2px; text-underline-offset: 0.22em; }

@@ -1,8 +1,11 @@
 // Where to draw the letters, at rest or partway through a move.
 import ../rules/grid { Turn }
-import ../rules/journey { Step }
+import ../rules/journey { Journey, Step }
 import ../rules/load { Load }
 import ./canvas { Point, middle_of }
+
+// A trail has this many points for each move, so that a swing looks round.
+const strides_per_move = 8
 
 pub data Sprite { word: Text, points: List<Point> }
 
@@ -35,3 +38,23 @@ pub fn quarters(turn: Turn) -> F64 {
 }
 
 fn eased(progress: F64) -> F64 { progress * progress * (3.0 - 2.0 * progress) }
+
+// `playhead` counts the moves made, with a fraction for one that's under way.
+pub fn along(trip: Journey, playhead: F64) -> Sprite {
+  index = playhead.floor().to_int_clamped(0, trip.moves.size)
+  if index == trip.moves.size { return at_rest(trip.load()) }
+  during(trip.step(index), playhead - F64(index))
+}
+
+// The whole way that one letter goes.
+pub fn trail(trip: Journey, at: Int) -> List<Point> {
+  List.filled_by(
+    trip.moves.size * strides_per_move + 1,
+    stride => along(trip, F64(stride) / F64(strides_per_move)).points[at],
+  )
+}
+
+// The part of a trail that the playhead has covered.
+pub fn so_far(whole: [Point], playhead: F64) -> [Point] {
+  whole[..=(playhead * F64(strides_per_move)).floor().to_int_clamped(0, whole.size - 1)]
+}

@@ -1,5 +1,4 @@
 import ../rules/floors
-import ../rules/journey { Journey }
 
 test "every move is drawn from where the word was to where it ends up" {
   job = floors.get(7).job() else panic("the floor can't be offered")

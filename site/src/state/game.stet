@@ -55,6 +55,7 @@ fn ask_for_a_pick() {
 
 pub fn undo() {
   edit current = @trip else return
+  if current.is_delivered() { return }
   stage.play(current.undo() else return, is_backward: true)
   moved_on()
 }

@@ -29,6 +29,8 @@ pub const commands: List<Command<Action>> = [
 var listener = shortcuts.Listener()
 
 pub fn press(event: KeyEvent) {
+  // After the delivery, the arrow keys belong to the replay's slider.
+  if game.trip?.is_delivered() != false { return }
   match @listener.press(event, commands) else return type_character(event) {
     :slide(direction) => game.attempt(:carry(:slide(direction)))
     :swing(end, turn) => game.swing_at_picked(end, turn)

@@ -1,0 +1,106 @@
+// The end of a job: a replay of the journey, beside the list of words that the load became.
+import icons { Icon }
+import ../picture/canvas { line_through }
+import ../picture/motion
+import ../picture/scenery { Scenery }
+import ../picture/word { Word }
+import ../rules/journey { Journey }
+import ../state/game
+import ../state/replay
+import ./ladder { Ladder }
+
+pub view Delivery(trip: Journey) {
+  task start { replay.begin() }
+
+  task play {
+    run while replay.is_playing
+
+    await replay.play(trip)
+  }
+
+  <main>
+    <section class="hall">
+      <Replay trip={trip}/>
+      <ReplayControls length={trip.moves.size}/>
+    </section>
+    <aside class="clipboard">
+      <Receipt trip={trip}/>
+      <Ladder
+        rungs={trip.ladder()}
+        moves_made={replay.moves_shown}
+        can_choose={true}
+        on.choose={replay.go_to(value)}
+      />
+      <div class="onward">
+        <button on.click={game.start_over()}>"Carry it again"</button>
+      </div>
+    </aside>
+  </main>
+}
+
+view Replay(trip: Journey) {
+  live hallway = trip.job.hallway
+  live sprite = motion.along(trip, replay.playhead)
+
+  <svg
+    class="board"
+    viewBox={canvas.view_box(@hallway)}
+    role="img"
+    aria-label="A replay of the journey"
+  >
+    <Scenery hallway={@hallway}/>
+    <Trail trip={trip} at={0}/>
+    <Trail trip={trip} at={@sprite.points.size - 1}/>
+    <Word word={@sprite.word} points={@sprite.points}/>
+  </svg>
+}
+
+// The footprints of the mover who holds letter `at`.
+view Trail(trip: Journey, at: Int) {
+  live whole = motion.trail(trip, at)
+
+  <path
+    class="trail"
+    class.first={at == 0}
+    d={line_through(motion.so_far(@whole, replay.playhead))}
+  />
+}
+
+view ReplayControls(length: Int) {
+  <div class="toolbar">
+    <button
+      class="icon"
+      aria-label={if replay.is_playing { "Pause" } else { "Play" }}
+      on.click={replay.toggle()}
+    >
+      if replay.is_playing { <Icon name={icons.pause}/> } else { <Icon name={icons.play}/> }
+    </button>
+    <input
+      type="range"
+      aria-label="Move"
+      min="0"
+      max={length}
+      value={replay.moves_shown}
+      on.input={replay.go_to(value)}
+    />
+    <span class="move-count">"Move {replay.moves_shown} of {length}"</span>
+  </div>
+}
+
+view Receipt(trip: Journey) {
+  <section class="receipt">
+    <h2>"Delivered"</h2>
+    <p class="verdict">{verdict(trip.job.start.word, trip.load().word)}</p>
+    <p class="totals">
+      "{trip.changes().with_noun("change", "changes")} · par {trip.job.par()} · {trip.moves.size} moves"
+    </p>
+  </section>
+}
+
+fn verdict(ordered: Str, delivered: Str) -> Text {
+  if ordered == delivered {
+    return "They ordered {ordered}, and somehow that's what they got."
+  }
+
+  "They ordered {ordered}. They signed for {delivered}."
+}

@@ -1,0 +1,82 @@
+import test_tabs { BrowserTab, css, wait }
+import ../helpers { across, carry_beach_upstairs, open, places, press_all, settle, spelling }
+
+with test_tabs
+
+fn delivered_by_way_of(ladder: [Str]) -> BrowserTab {
+  tab = open("/")
+  for word in ladder {
+    tab.click(word)
+    settle()
+  }
+
+  carry_beach_upstairs(tab)
+  tab
+}
+
+fn current_rung(tab: BrowserTab) -> List<Text> { tab.texts(css(".ladder [aria-current]")) }
+
+test "the ladder and the count follow each change, and each undo" {
+  tab = open("/")
+  expect tab.texts(css(".totals")) == ["0 changes · par 1"]
+  press_all(tab, "2 u right 1 l")
+  expect tab.texts(css(".ladder li")) == ["BENCH", "BUNCH", "LUNCH"]
+  expect tab.texts(css(".ladder .changed")) == ["U", "L"]
+  expect tab.texts(css(".totals")) == ["2 changes · par 1"]
+  tab.click("Undo")
+  expect tab.texts(css(".ladder li")) == ["BENCH", "BUNCH"]
+  expect tab.texts(css(".totals")) == ["1 change · par 1"]
+}
+
+test "the word is delivered only once all of it is on the stairs" {
+  tab = open("/")
+  press_all(tab, "right right right right right 3 a , [ up up up")
+  expect places(tab)[0] == (8, 5) and not tab.is_visible("Delivered")
+  tab.press("up")
+  settle()
+  expect tab.is_visible("Delivered")
+}
+
+test "the receipt has the totals, and the list has every word" {
+  tab = delivered_by_way_of(["BEACH", "PEACH"])
+  expect tab.is_visible("They ordered BENCH. They signed for PEACH.")
+  expect tab.texts(css(".totals")) == ["2 changes · par 1 · 13 moves"]
+  expect tab.texts(css(".ladder li")) == ["BENCH", "BEACH", "PEACH"]
+}
+
+test "the replay runs to the end by itself, and Play starts it again" {
+  tab = delivered_by_way_of(["BEACH", "PEACH"])
+  expect tab.is_visible("Pause")
+  wait(5s)
+  expect tab.is_visible("Move 13 of 13") and current_rung(tab) == ["PEACH"]
+  expect places(tab) == [(8, 4), (8, 3), (8, 2), (8, 1), (8, 0)]
+
+  tab.click("Play")
+  wait(1s)
+  tab.click("Pause")
+  wait(2s)
+  expect tab.is_visible("Move 1 of 13") and current_rung(tab) == ["BEACH"]
+}
+
+test "the slider and the list each move the replay" {
+  tab = delivered_by_way_of(["BEACH", "PEACH"])
+  tab.type("Move", "8")
+  expect places(tab) == [(6, 6), (7, 6), (8, 6), (8, 5), (8, 4)]
+  expect spelling(tab) == "PEACH" and current_rung(tab) == ["PEACH"]
+
+  // Alf has walked from the second square of his row to the seventh.
+  trail = tab.attribute(css(".trail.first"), "d") else ""
+  expect trail.starts_with("M 60 360 ") and trail.ends_with(" L 360 360")
+
+  tab.click("Go to word 2, BEACH")
+  expect spelling(tab) == "BEACH" and places(tab) == across(1, 6) and tab.is_visible("Move 1 of 13")
+}
+
+test "keys can't disturb a delivered word, and it can be carried again" {
+  tab = delivered_by_way_of(["BEACH"])
+  press_all(tab, "down ctrl+z 1 p")
+  settle()
+  expect tab.texts(css(".totals")) == ["1 change · par 1 · 12 moves"]
+  tab.click("Carry it again")
+  expect spelling(tab) == "BENCH" and places(tab) == across(1, 6)
+}

@@ -1,0 +1,28 @@
+// The words that the load has been, as the rungs of a ladder.
+import ../rules/journey { Rung }
+import ../rules/words
+import ./speller { Spelling }
+
+// The current rung is the last one that had been reached after `moves_made`.
+pub view Ladder(rungs: [Rung], moves_made: Int, can_choose: Bool = false, on.choose: Int) {
+  live current = rungs.find_last_where(rung => rung.moves_made <= moves_made)
+
+  <ol class="ladder" class.tall={can_choose} aria-label="The words so far">
+    for i, rung in rungs key i {
+      changed = if i == 0 { none } else { words.changed_position(rungs[i - 1].word, rung.word) }
+      <li aria-current={if i == @current { "step" }} class.ahead={rung.moves_made > moves_made}>
+        if can_choose {
+          <button
+            class="plain"
+            aria-label="Go to word {i + 1}, {rung.word}"
+            on.click={on.choose(rung.moves_made)}
+          >
+            <Spelling word={rung.word} changed={changed}/>
+          </button>
+        } else {
+          <Spelling word={rung.word} changed={changed}/>
+        }
+      </li>
+    }
+  </ol>
+}

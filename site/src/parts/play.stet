@@ -1,0 +1,30 @@
+// The screen while a word is being carried.
+import ../rules/journey { Journey }
+import ../state/game
+import ./board { Board }
+import ./ladder { Ladder }
+import ./speech { Speech }
+import ./speller { Speller }
+import ./toolbar { Toolbar }
+
+pub view Play(trip: Journey) {
+  <main>
+    <section class="hall">
+      <Board trip={trip}/>
+      <Toolbar trip={trip}/>
+    </section>
+    <aside class="clipboard">
+      <Speech remark={game.remark}/>
+      <Speller load={trip.load()}/>
+      <section class="so-far">
+        <header>
+          <h2>"Your ladder"</h2>
+          <p class="totals">
+            "{trip.changes().with_noun("change", "changes")} · par {trip.job.par()}"
+          </p>
+        </header>
+        <Ladder rungs={trip.ladder()} moves_made={trip.moves.size}/>
+      </section>
+    </aside>
+  </main>
+}
