@@ -58,6 +58,8 @@ main { display: grid; grid-template: minmax(0, 1fr) / minmax(0, 1fr) 24rem; }
     radial-gradient(#244463, var(--night) 75%);
 }
 
+.hall.waiting { place-items: center; color: #c5d4e3; font-size: 1.1rem; }
+
 .board { width: 100%; height: 100%; user-select: none; -webkit-user-select: none; }
 
 .toolbar { display: flex; gap: 1.5rem; justify-content: center; align-items: center; }
@@ -80,6 +82,7 @@ main { display: grid; grid-template: minmax(0, 1fr) / minmax(0, 1fr) 24rem; }
   .masthead { padding: 0.5rem 0.75rem; }
   h1 { font-size: 1rem; }
   .hall { display: block; padding: 0.25rem 0.25rem 0.75rem; }
+  .hall.waiting { display: grid; height: 60dvh; }
   .board { display: block; height: auto; max-height: 52dvh; margin-bottom: 0.25rem; }
   .toolbar { gap: 0.75rem; }
   .toolbar .group { gap: 0.25rem; }

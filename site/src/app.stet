@@ -1,20 +1,44 @@
+import icons { Icon }
 import ./parts/delivery { Delivery }
+import ./parts/house { House }
 import ./parts/play { Play }
 import ./state/game
 import ./state/keys
+import ./state/schedule
 import ./state/stage
 
 view Page() {
+  var shows_house = false
+
   <div class="page dark" on.keydown={keys.press(event)}>
+    <title>"{schedule.current.title()} · Carry the Word Ladder"</title>
     <header class="masthead">
       <h1>"Carry the Word Ladder"</h1>
+      <button aria-label="{schedule.current.title()}. Choose a job" on.click={@shows_house = true}>
+        <Icon name={icons.building_2}/>{schedule.current.title()}<Icon name={icons.chevron_down}/>
+      </button>
     </header>
-    if game.trip is some(trip) {
-      if trip.is_delivered() and stage.is_still {
-        <Delivery trip={trip}/>
-      } else {
-        <Play trip={trip}/>
-      }
-    }
+    <Job/>
+    if @shows_house { <House on.close={@shows_house = false}/> }
   </div>
+}
+
+view Job() {
+  if game.trip is some(trip) {
+    if trip.is_delivered() and stage.is_still {
+      <Delivery trip={trip}/>
+    } else {
+      <Play trip={trip}/>
+    }
+  } else {
+    <main class="hall waiting">
+      <p role="status">
+        if game.is_measuring {
+          "Measuring the hallway…"
+        } else {
+          "This hallway didn't pass inspection. Choose another."
+        }
+      </p>
+    </main>
+  }
 }

@@ -4,9 +4,11 @@ import ../picture/canvas { line_through }
 import ../picture/motion
 import ../picture/scenery { Scenery }
 import ../picture/word { Word }
+import ../rules/assignment { Assignment }
 import ../rules/journey { Journey }
 import ../state/game
 import ../state/replay
+import ../state/schedule
 import ./ladder { Ladder }
 
 pub view Delivery(trip: Journey) {
@@ -31,9 +33,7 @@ pub view Delivery(trip: Journey) {
         can_choose={true}
         on.choose={replay.go_to(value)}
       />
-      <div class="onward">
-        <button on.click={game.start_over()}>"Carry it again"</button>
-      </div>
+      <Onward/>
     </aside>
   </main>
 }
@@ -103,4 +103,17 @@ fn verdict(ordered: Str, delivered: Str) -> Text {
   }
 
   "They ordered {ordered}. They signed for {delivered}."
+}
+
+view Onward() {
+  <div class="onward">
+    <button on.click={game.start_over()}>"Carry it again"</button>
+    if schedule.next_floor is some(number) {
+      <a class="button primary" href={Assignment.floor(number).address()}>"Next floor"</a>
+    } else if schedule.current is :odd_job(bulk, _) {
+      <button class="primary" on.click={schedule.take_odd_job(bulk)}>"Another job"</button>
+    } else {
+      <button class="primary" on.click={schedule.take_odd_job(:awkward)}>"Take an odd job"</button>
+    }
+  </div>
 }

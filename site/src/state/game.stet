@@ -1,26 +1,43 @@
 // The journey that's being played, and everything that the player can do to it.
-import ../rules/floors
+import worker
 import ../rules/grid { Square, Turn }
 import ../rules/journey { Journey }
 import ../rules/load { Move, Refusal }
 import ../rules/pose { End, Swing }
 import ../rules/words
 import ./remarks { Remark }
+import ./schedule
 import ./stage
 
 // The latest refusal. Its number lets the same bump be shown twice in a row.
 pub data Bump { number: Int, square: Square }
 
-pub var trip: Journey? = floors.get(1).job().map(job => Journey(job))
+// This is none until the hallway has been solved.
+pub var trip: Journey? = none
+pub var is_measuring = true
 pub var bump: Bump? = none
 
 // The letter that the keyboard changes, or swings the word around.
 pub var picked: Int? = none
 
-var greeting = Remark { speaker: :first, text: floors.get(1).remark }
 var complaint: Remark? = none
 
-pub live remark = @complaint else @greeting
+pub live remark = @complaint else remarks.on_arrival(schedule.current)
+
+task open_job {
+  restart on schedule.current
+
+  @trip = none
+  @is_measuring = true
+  @picked = none
+  stage.clear()
+  moved_on()
+
+  wanted = schedule.current
+  job = await worker.run(() => wanted.job()) else wanted.job()
+  @trip = job.map(found => Journey(found))
+  @is_measuring = false
+}
 
 // Makes a move, or has a mover say why it can't be made.
 pub fn attempt(move: Move) {

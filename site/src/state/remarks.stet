@@ -1,5 +1,7 @@
 // What the movers say. Alf carries the first letter, and Zoe the last.
 import ../picture/furniture
+import ../rules/assignment { Assignment }
+import ../rules/floors
 import ../rules/load { Move, Refusal }
 import ../rules/pose { End }
 import ../rules/words
@@ -9,6 +11,15 @@ pub data Remark { speaker: End, text: Text }
 pub table name_of(end: End) -> Str {
   :first => "Alf"
   :last  => "Zoe"
+}
+
+pub fn on_arrival(job: Assignment) -> Remark {
+  text: Text = match job {
+    :floor(number) => floors.get(number).remark
+    :odd_job(_, _) => "I've measured it. It'll go, but not spelled like that."
+  }
+
+  Remark { speaker: :first, text }
 }
 
 pub fn on_refusal(word: Str, move: Move, refusal: Refusal) -> Remark {

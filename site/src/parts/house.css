@@ -1,0 +1,54 @@
+.jobs { width: min(40rem, 100vw - 1.5rem); max-width: none; background: var(--night); }
+header { display: flex; justify-content: space-between; align-items: center; }
+h2 { font: 700 1.25rem var(--font-letters); }
+.street { display: flex; flex-wrap: wrap; gap: 1.5rem; align-items: flex-end; }
+
+.house {
+  position: relative;
+  display: grid;
+  flex: 3 1 17rem;
+  gap: 0;
+  margin: 2.4rem 0.6rem 0;
+  border-bottom: 8px solid #8a8f96;
+  background: #8c4636;
+}
+
+/* The roof. */
+.house::before {
+  content: "";
+  position: absolute;
+  inset: auto -0.6rem 100%;
+  height: 2.4rem;
+  background: #4a5c72;
+  clip-path: polygon(0 100%, 12% 30%, 70% 30%, 70% 0, 78% 0, 78% 30%, 88% 30%, 100% 100%);
+}
+
+.storey {
+  display: flex;
+  gap: 0.75rem;
+  align-items: center;
+  padding: 0.3rem 0.75rem;
+  border-radius: 0;
+  border-top: 2px solid #6f3427;
+  color: var(--ivory);
+  text-decoration: none;
+}
+
+.storey:hover, .storey[aria-current] { background: #ab5843; }
+.floor-number { width: 1.5rem; font-weight: 700; text-align: right; }
+
+.window {
+  flex: 1;
+  padding: 0.1rem;
+  border: 2px solid #e9e2d0;
+  background: var(--panel);
+  font: 700 0.9rem/1.4 var(--font-letters);
+  letter-spacing: 0.12em;
+  text-align: center;
+}
+
+.odd-jobs { display: grid; flex: 2 1 12rem; gap: 0.6rem; }
+.odd-jobs h3, .odd-jobs p { margin: 0; }
+.odd-jobs p { color: #c5d4e3; font-size: 0.9rem; }
+.odd-jobs button { justify-content: space-between; min-height: 2.75rem; background: var(--panel); }
+.odd-jobs button:hover { background: #2b4a6b; }

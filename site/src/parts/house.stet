@@ -1,0 +1,59 @@
+// The house from the street, with a window for each floor, and the odd jobs below it.
+import icons { Icon }
+import widgets/dialog
+import ../rules/assignment { Assignment }
+import ../rules/floors
+import ../rules/odd_jobs { Bulk }
+import ../state/schedule
+
+pub view House(on.close) {
+  <dialog.Dialog class="jobs" aria-label="Choose a job" on.close={on.close()}>
+    <header>
+      <h2>"Choose a job"</h2>
+      <button class="ghost icon" aria-label="Close" on.click={on.close()}>
+        <Icon name={icons.x}/>
+      </button>
+    </header>
+    <div class="street">
+      <nav class="house" aria-label="Floors">
+        for number in reverse 1..=floors.count { <Storey number={number} on.choose={on.close()}/> }
+      </nav>
+      <section class="odd-jobs">
+        <h3>"Odd jobs"</h3>
+        <p>
+          "A new hallway every time, drawn and solved on the spot. Send a friend its address, and they get the same one."
+        </p>
+        for bulk in Bulk.all {
+          <button
+            aria-label="{bulk.title} job"
+            on.click={
+              schedule.take_odd_job(bulk)
+              on.close()
+            }
+          >
+            <b>{bulk.title}</b>
+            <small>"{bulk.letters} letters, {bulk.corners} corners"</small>
+          </button>
+        }
+      </section>
+    </div>
+  </dialog.Dialog>
+}
+
+view Storey(number: floors.Number, on.choose) {
+  live job = Assignment.floor(number)
+  live word = floors.get(number).plan().word
+  live is_current = schedule.current == @job
+
+  <a
+    class="storey"
+    href={@job.address()}
+    aria-label="Floor {number}, {@word}"
+    aria-current={if @is_current { "page" }}
+    autofocus={@is_current}
+    on.click={on.choose()}
+  >
+    <span class="floor-number">{number}</span>
+    <span class="window">{@word}</span>
+  </a>
+}

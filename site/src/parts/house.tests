@@ -1,0 +1,55 @@
+import test_tabs { css, open_tab }
+import ../helpers { carry_beach_upstairs, open, places, settle, spelling }
+import ../rules/odd_jobs
+
+with test_tabs
+
+test "the house lists its floors from the top, and each leads to its own hallway" {
+  tab = open("/")
+  tab.click("Floor 1. Choose a job")
+  expect tab.texts(css(".window")).join(" ")
+    == "LADDER HEATER BASKET BOXES PLATES BOOKS PLANTER BEDDING LAMPS CRATES CLOCK BENCH"
+  tab.click("Floor 5, BEDDING")
+  expect spelling(tab) == "BEDDING" and tab.title() == "Floor 5 · Carry the Word Ladder"
+  expect not tab.is_visible(css(".house"))
+  tab.back()
+  expect spelling(tab) == "BENCH"
+}
+
+test "a delivery leads on to the next floor" {
+  tab = open("/")
+  tab.click("BEACH")
+  carry_beach_upstairs(tab)
+  tab.click("Next floor")
+  expect spelling(tab) == "CLOCK" and tab.count(css(".word .picked")) == 0
+}
+
+test "the keys leave the word alone while the house is open" {
+  tab = open("/")
+  before = places(tab)
+  tab.click("Floor 1. Choose a job")
+  tab.press("right")
+  tab.press("escape")
+  expect places(tab) == before
+}
+
+test "an address that names no job opens the first floor" {
+  tab = open(
+    each("/?floor=13", "/?floor=x", "/?bulk=heavy", "/?bulk=huge&job=1", "/?bulk=small&job=0")
+  )
+  expect spelling(tab) == "BENCH"
+}
+
+test "an odd job's address gives a friend the same hallway" {
+  set_time_limit(120s)
+  tab = open("/")
+  tab.click("Floor 1. Choose a job")
+  tab.click("Small job")
+  settle()
+  friend = open_tab(tab.address(), browser: "friend")
+  expect spelling(friend) == spelling(tab) and places(friend) == places(tab)
+
+  serial = tab.address().strip_prefix("/?bulk=small&job=")?.to_int() else panic("no number")
+  expect places(tab)
+    == odd_jobs.make(:small, serial).start.squares.map(square => (square.x, square.y))
+}
