@@ -67,6 +67,8 @@ main { display: grid; grid-template: minmax(0, 1fr) / minmax(0, 1fr) 24rem; }
 .toolbar button { min-width: 2.75rem; min-height: 2.75rem; background: var(--panel); }
 .toolbar button:enabled:hover { background: #2b4a6b; }
 
+.hinted { outline: 3px solid #7be0a0; outline-offset: 2px; }
+
 .clipboard {
   display: flex;
   flex-direction: column;

@@ -5,7 +5,9 @@ import ../picture/scenery { Scenery }
 import ../picture/word { Word }
 import ../rules/journey { Journey }
 import ../rules/load { Load }
+import ../rules/pose { Swing }
 import ../state/game
+import ../state/hints
 import ../state/pointer { Grip }
 import ../state/stage
 import ./handles { Ghost, Handles, Tracks }
@@ -14,6 +16,8 @@ pub view Board(trip: Journey) {
   live hallway = trip.job.hallway
   live load = trip.load()
   live sprite = stage.sprite else motion.at_rest(@load)
+  live aim: Swing? = pointer.aim
+    else if hints.move is some(:carry(:swing(swing))) { swing } else { none }
   live is_waiting = stage.is_still and not trip.is_delivered()
 
   // A drag that was going on when the last board went away never heard its end.
@@ -31,7 +35,7 @@ pub view Board(trip: Journey) {
   >
     <Scenery hallway={@hallway}/>
     if @is_waiting { <Tracks hallway={@hallway} load={@load}/> }
-    if pointer.aim is some(swing) {
+    if @aim is some(swing) {
       <Ghost hallway={@hallway} load={@load} swing={swing}/>
     }
     <Word word={@sprite.word} points={@sprite.points} picked={game.picked}/>

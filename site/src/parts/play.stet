@@ -1,6 +1,9 @@
 // The screen while a word is being carried.
 import ../rules/journey { Journey }
 import ../state/game
+import ../state/hints
+import ../state/remarks
+import ../state/schedule
 import ./board { Board }
 import ./ladder { Ladder }
 import ./speech { Speech }
@@ -14,7 +17,7 @@ pub view Play(trip: Journey) {
       <Toolbar trip={trip}/>
     </section>
     <aside class="clipboard">
-      <Speech remark={game.remark}/>
+      <Speech remark={game.complaint else hints.remark else remarks.on_arrival(schedule.current)}/>
       <Speller load={trip.load()}/>
       <section class="so-far">
         <header>

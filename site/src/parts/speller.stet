@@ -1,5 +1,6 @@
 // The words that the load can become with one change.
 import icons { Icon }
+import ../state/hints
 import ../rules/load { Load }
 import ../rules/options { Effect, Option }
 import ../rules/words
@@ -30,6 +31,7 @@ view OptionButton(option: Option) {
   <button
     class="plain option"
     class.locked={option.is_locked}
+    class.hinted={hints.move == :respell(option.word)}
     class.picked={game.picked == option.at}
     aria-label={if option.is_locked { "{option.word}, locked by a bend" } else { option.word }}
     on.click={game.attempt(:respell(option.word))}

@@ -1,5 +1,6 @@
 // The buttons under the hallway.
 import icons { Icon }
+import ../state/hints
 import ../rules/grid { Direction }
 import ../rules/journey { Journey }
 import ../state/game
@@ -19,6 +20,7 @@ pub view Toolbar(trip: Journey) {
       <button aria-label="Start over" disabled={trip.moves.is_empty()} on.click={game.start_over()}>
         <Icon name={icons.skip_back}/><span class="wide-only">"Start over"</span>
       </button>
+      <HintButton/>
     </div>
   </div>
 }
@@ -26,9 +28,27 @@ pub view Toolbar(trip: Journey) {
 view SlideButton(direction: Direction, children: view()) {
   <button
     class="icon"
+    class.hinted={hints.move == :carry(:slide(direction))}
     aria-label="Slide {direction.name}"
     on.click={game.attempt(:carry(:slide(direction)))}
   >
     children()
+  </button>
+}
+
+// The first press asks for a hint, and the second follows it.
+view HintButton() {
+  <button
+    class="hint"
+    aria-label={if hints.move is none { "Hint" } else { "Do it" }}
+    aria-busy={hints.ask.running}
+    data-allow-double-press=""
+    on.click={if hints.move is some(move) { game.attempt(move) } else { hints.ask() }}
+  >
+    if hints.move is none {
+      <Icon name={icons.lightbulb}/><span class="wide-only">"Hint"</span>
+    } else {
+      <Icon name={icons.check}/><span class="wide-only">"Do it"</span>
+    }
   </button>
 }

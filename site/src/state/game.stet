@@ -20,9 +20,8 @@ pub var bump: Bump? = none
 // The letter that the keyboard changes, or swings the word around.
 pub var picked: Int? = none
 
-var complaint: Remark? = none
-
-pub live remark = @complaint else remarks.on_arrival(schedule.current)
+pub var complaint: Remark? = none
+pub var had_hint = false
 
 task open_job {
   restart on schedule.current
@@ -30,6 +29,7 @@ task open_job {
   @trip = none
   @is_measuring = true
   @picked = none
+  @had_hint = false
   stage.clear()
   moved_on()
 
@@ -70,6 +70,11 @@ fn ask_for_a_pick() {
   @complaint = Remark { speaker: :first, text: "Which letter? Click one, or press its number." }
 }
 
+pub fn note_hint() {
+  @had_hint = true
+  moved_on()
+}
+
 pub fn undo() {
   edit current = @trip else return
   if current.is_delivered() { return }
@@ -80,6 +85,7 @@ pub fn undo() {
 pub fn start_over() {
   current = @trip else return
   @trip = Journey(current.job)
+  @had_hint = false
   stage.clear()
   moved_on()
 }

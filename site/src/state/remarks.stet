@@ -42,3 +42,19 @@ fn reason(word: Str, move: Move, refusal: Refusal) -> Text {
     :unknown_word => "That's not one of our words. Try one from the list."
   }
 }
+
+// Describes the first of these moves, and gives away the next word too.
+pub fn on_hint(word: Str, moves: [Move]) -> Remark? {
+  carrying = match try moves.first() {
+    :respell(next) => return Remark { speaker: :last, text: "Change it to {next}." }
+    :carry(:slide(direction)) => "Slide it {direction.name}."
+    :carry(:swing(swing)) => "Swing {if swing.end == :last { "my" } else { "Alf's" }} end {swing.turn.name} around the {Char(word[swing.hinge])}."
+  }
+
+  spelling = match moves.first_where(move => move is :respell(_)) {
+    some(:respell(next)) => "The next word we'll want is {next}."
+    else => "The spelling is fine from here."
+  }
+
+  Remark { speaker: :last, text: "{carrying} {spelling}" }
+}

@@ -1,0 +1,53 @@
+import test_tabs { BrowserTab, css }
+import ../helpers { across, open, places, press_all, remark, settle }
+
+with test_tabs
+
+fn hint(tab: BrowserTab) -> Text {
+  tab.click("Hint")
+  settle()
+  remark(tab)
+}
+
+test "a hint names the next move and the next word, and moves nothing until it's followed" {
+  tab = open("/")
+  expect hint(tab) == "Zoe: Slide it right. The next word we'll want is BEACH."
+  expect tab.name_of(css(".hinted")) == "Slide right" and places(tab) == across(1, 6)
+  tab.click("Do it")
+  expect places(tab) == across(2, 6) and tab.count(css(".hinted")) == 0
+  tab.click("Undo")
+  expect tab.is_visible("Hint")
+}
+
+test "a hint starts from wherever the player has got to" {
+  tab = open("/")
+  press_all(tab, "right right right right right 2 u")
+  expect hint(tab) == "Zoe: Change it to BENCH." and tab.texts(css(".hinted")) == ["BENCH"]
+  press_all(tab, "e 3 a ,")
+  expect hint(tab)
+    == "Zoe: Swing Alf's end counterclockwise around the A. The spelling is fine from here."
+  expect tab.texts(css(".ghost-word text")) == ["B", "E"]
+}
+
+test "a hint that arrives after the word has moved is dropped" {
+  tab = open("/")
+  tab.click("Hint")
+  tab.press("left")
+  settle()
+  expect tab.count(css(".hinted")) == 0
+  expect hint(tab).starts_with("Zoe: Slide it right.")
+}
+
+test "following the hints delivers a floor whose hinges have to move halfway, at par" {
+  set_time_limit(120s)
+  tab = open("/?floor=7")
+  for _ in 0..40 {
+    if tab.is_visible("Delivered") { break }
+    _ = hint(tab)
+    tab.click("Do it")
+    settle()
+  }
+
+  expect tab.texts(css(".ladder li")) == ["BOOKS", "COOKS", "CORKS", "CORES"]
+  expect tab.is_visible("Delivered")
+}
