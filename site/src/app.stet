@@ -14,7 +14,11 @@ view Page() {
     <title>"{schedule.current.title()} · Carry the Word Ladder"</title>
     <header class="masthead">
       <h1>"Carry the Word Ladder"</h1>
-      <button aria-label="{schedule.current.title()}. Choose a job" on.click={@shows_house = true}>
+      <button
+        aria-haspopup="dialog"
+        aria-label="{schedule.current.title()}. Choose a job"
+        on.click={@shows_house = true}
+      >
         <Icon name={icons.building_2}/>{schedule.current.title()}<Icon name={icons.chevron_down}/>
       </button>
     </header>

@@ -26,6 +26,10 @@ input[type="range"] { flex: 0 1 20rem; min-width: 0; }
 .receipt p { margin: 0; }
 .totals { color: #62574a; font-size: 0.875rem; }
 
+.stars { --star-size: 2rem; display: flex; gap: 1.5rem; margin: 0; padding: 0; list-style: none; }
+.stars li { display: grid; justify-items: center; margin: 0; font-size: 0.8rem; }
+.missed { color: #7a6f61; text-decoration: line-through; }
+
 /* The heading is a rubber stamp. */
 .receipt h2 {
   margin-bottom: 0.3rem;

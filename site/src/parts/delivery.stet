@@ -1,11 +1,13 @@
 // The end of a job: a replay of the journey, beside the list of words that the load became.
 import icons { Icon }
+import ./star { StarShape }
 import ../picture/canvas { line_through }
 import ../picture/motion
 import ../picture/scenery { Scenery }
 import ../picture/word { Word }
 import ../rules/assignment { Assignment }
 import ../rules/journey { Journey }
+import ../rules/logbook { Star }
 import ../state/game
 import ../state/replay
 import ../state/schedule
@@ -91,6 +93,16 @@ view Receipt(trip: Journey) {
   <section class="receipt">
     <h2>"Delivered"</h2>
     <p class="verdict">{verdict(trip.job.start.word, trip.load().word)}</p>
+    <ul class="stars">
+      for star in Star.all {
+        is_earned = logbook.stars_for(trip, game.had_hint).has(star)
+        <li class.missed={not is_earned}>
+          <StarShape is_earned={is_earned}/>
+          if not is_earned { <span class="sr-only">"Not earned: "</span> }
+          {star.reason}
+        </li>
+      }
+    </ul>
     <p class="totals">
       "{trip.changes().with_noun("change", "changes")} · par {trip.job.par()} · {trip.moves.size} moves"
     </p>

@@ -47,6 +47,10 @@ h2 { font: 700 1.25rem var(--font-letters); }
   text-align: center;
 }
 
+/* The light goes on once the floor's word has been delivered. */
+.lit { background: #ffe08a; color: var(--ink); box-shadow: 0 0 12px #ffe08a88; }
+.stars { display: flex; gap: 0.1rem; }
+
 .odd-jobs { display: grid; flex: 2 1 12rem; gap: 0.6rem; }
 .odd-jobs h3, .odd-jobs p { margin: 0; }
 .odd-jobs p { color: #c5d4e3; font-size: 0.9rem; }

@@ -4,7 +4,9 @@ import widgets/dialog
 import ../rules/assignment { Assignment }
 import ../rules/floors
 import ../rules/odd_jobs { Bulk }
+import ../state/saved
 import ../state/schedule
+import ./star { StarShape }
 
 pub view House(on.close) {
   <dialog.Dialog class="jobs" aria-label="Choose a job" on.close={on.close()}>
@@ -43,17 +45,21 @@ pub view House(on.close) {
 view Storey(number: floors.Number, on.choose) {
   live job = Assignment.floor(number)
   live word = floors.get(number).plan().word
+  live stars = saved.book.stars_on(number)
   live is_current = schedule.current == @job
 
   <a
     class="storey"
     href={@job.address()}
-    aria-label="Floor {number}, {@word}"
+    aria-label="Floor {number}, {@word}, {@stars.with_noun("star", "stars")}"
     aria-current={if @is_current { "page" }}
     autofocus={@is_current}
     on.click={on.choose()}
   >
     <span class="floor-number">{number}</span>
-    <span class="window">{@word}</span>
+    <span class="window" class.lit={@stars > 0}>{@word}</span>
+    <span class="stars">
+      for nth in 1..=3 { <StarShape is_earned={nth <= @stars}/> }
+    </span>
   </a>
 }

@@ -9,7 +9,7 @@ test "the house lists its floors from the top, and each leads to its own hallway
   tab.click("Floor 1. Choose a job")
   expect tab.texts(css(".window")).join(" ")
     == "LADDER HEATER BASKET BOXES PLATES BOOKS PLANTER BEDDING LAMPS CRATES CLOCK BENCH"
-  tab.click("Floor 5, BEDDING")
+  tab.click("Floor 5, BEDDING, 0 stars")
   expect spelling(tab) == "BEDDING" and tab.title() == "Floor 5 · Carry the Word Ladder"
   expect not tab.is_visible(css(".house"))
   tab.back()

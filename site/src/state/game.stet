@@ -6,6 +6,7 @@ import ../rules/load { Move, Refusal }
 import ../rules/pose { End, Swing }
 import ../rules/words
 import ./remarks { Remark }
+import ./saved
 import ./schedule
 import ./stage
 
@@ -29,14 +30,15 @@ task open_job {
   @trip = none
   @is_measuring = true
   @picked = none
-  @had_hint = false
   stage.clear()
-  moved_on()
 
   wanted = schedule.current
   job = await worker.run(() => wanted.job()) else wanted.job()
-  @trip = job.map(found => Journey(found))
+  earlier = saved.book.attempt_at(wanted)
+  @trip = job.map(found => Journey.resume(found, earlier.moves))
+  @had_hint = earlier.had_hint
   @is_measuring = false
+  moved_on()
 }
 
 // Makes a move, or has a mover say why it can't be made.
@@ -85,6 +87,7 @@ pub fn undo() {
 pub fn start_over() {
   current = @trip else return
   @trip = Journey(current.job)
+  @picked = none
   @had_hint = false
   stage.clear()
   moved_on()
@@ -93,6 +96,7 @@ pub fn start_over() {
 fn moved_on() {
   @complaint = none
   @bump = none
+  if @trip is some(current) { saved.record(schedule.current, current, @had_hint) }
 }
 
 fn complain(move: Move, refusal: Refusal) {

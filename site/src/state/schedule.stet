@@ -1,11 +1,15 @@
 // Which job the page is on. That's kept in the address, so Back works and a job can be shared.
 import router
+import ./saved
 import ../rules/assignment { Assignment, Serial, last_serial }
 import ../rules/floors
 import ../rules/odd_jobs { Bulk }
 
+// An address that names no job goes back to the one that was open last time.
+var last_visit: Assignment = saved.book.attempts.last()?.job else :floor(1)
+
 pub live current =
-  Assignment.read(router.query("floor"), router.query("bulk"), router.query("job")) else :floor(1)
+  Assignment.read(router.query("floor"), router.query("bulk"), router.query("job")) else @last_visit
 
 pub live next_floor: floors.Number? = if @current is :floor(number) {
   floors.Number.of(number + 1)

@@ -1,0 +1,47 @@
+// What's kept between visits: the stars for each floor, and the latest journeys.
+import json { Json }
+import ./assignment { Assignment }
+import ./journey { Journey }
+import ./load { Move }
+
+// That's enough for every floor and a few odd jobs.
+const most_attempts = 20
+
+pub table Star | reason: Str {
+  delivered    | "Delivered"
+  at_par       | "At par"
+  unaided      | "No hints"
+}
+
+pub fn stars_for(trip: Journey, had_hint: Bool) -> List<Star> {
+  if not trip.is_delivered() { return [] }
+  Star.all.filter(star => match star {
+    :delivered => true
+    :at_par => trip.changes() <= trip.job.par()
+    :unaided => not had_hint
+  })
+}
+
+// The moves are only trusted once Journey.resume has made them again.
+pub data Attempt { job: Assignment, moves: List<Move> = [], had_hint: Bool = false }
+
+// `best` has the most stars earned on each floor. The latest attempt is the last.
+pub data Logbook { best: Map<Int, Int> = Map(), attempts: List<Attempt> = [] }
+pub Logbook is Json
+
+pub fn Logbook.stars_on(self, floor: Int) -> Int { @best.get(floor) else 0 }
+
+pub fn Logbook.attempt_at(self, job: Assignment) -> Attempt {
+  @attempts.first_where(attempt => attempt.job == job) else Attempt { job }
+}
+
+pub fn Logbook.record(edit self, attempt: Attempt, stars: Int) {
+  // Playing again never costs a star that has been earned.
+  claim every floor: Int { @stars_on(floor) >= old @stars_on(floor) }
+  claim if attempt.job is :floor(floor) { @stars_on(floor) == max(stars, old @stars_on(floor)) }
+
+  if attempt.job is :floor(floor) { @best[floor] = max(stars, @stars_on(floor)) }
+  @attempts.retain(other => other.job != attempt.job)
+  @attempts.push(attempt)
+  if @attempts.size > most_attempts { _ = @attempts.remove(0) }
+}

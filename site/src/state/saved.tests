@@ -1,0 +1,90 @@
+import test_tabs { BrowserTab, css }
+import ../helpers { across, carry_beach_upstairs, open, places, press_all, settle, spelling }
+
+with test_tabs
+
+fn missed_stars(tab: BrowserTab) -> List<Text> {
+  expect tab.count(css(".receipt .star")) == 3
+  tab.texts(css(".missed")).map(text => text.replace("Not earned:", "").trim())
+}
+
+fn stars_in_house(tab: BrowserTab, floor: Int) -> Int {
+  tab.click(css(".masthead button[aria-haspopup]"))
+  stars = tab.count(css(".storey:nth-last-child({floor}) .earned"))
+  tab.click("Close")
+  stars
+}
+
+test "a journey survives a reload, and can still be undone" {
+  tab = open("/")
+  press_all(tab, "right 2 u right")
+  tab.reload()
+  expect spelling(tab) == "BUNCH" and places(tab) == across(3, 6)
+  press_all(tab, "ctrl+z ctrl+z")
+  expect spelling(tab) == "BENCH" and places(tab) == across(2, 6)
+}
+
+test "each floor keeps its own journey, and the bare address opens the latest" {
+  tab = open("/?floor=1")
+  tab.click("BUNCH")
+  tab.visit("/?floor=2")
+  settle()
+  tab.click("CLICK")
+  tab.visit("/")
+  expect spelling(tab) == "CLICK"
+  tab.visit("/?floor=1")
+  expect spelling(tab) == "BUNCH"
+}
+
+test "a floor keeps its best stars through a worse attempt" {
+  tab = open("/")
+  tab.click("BEACH")
+  expect stars_in_house(tab, 1) == 0
+  carry_beach_upstairs(tab)
+  expect missed_stars(tab) == [] and stars_in_house(tab, 1) == 3
+
+  tab.click("Carry it again")
+  press_all(tab, "3 a 1 p")
+  carry_beach_upstairs(tab)
+  expect missed_stars(tab) == ["At par"]
+  expect stars_in_house(tab, 1) == 3 and stars_in_house(tab, 2) == 0
+}
+
+test "a hint costs a star even after a reload, but not after starting over" {
+  tab = open("/")
+  tab.click("Hint")
+  settle()
+  tab.reload()
+  settle()
+  tab.click("BEACH")
+  carry_beach_upstairs(tab)
+  expect missed_stars(tab) == ["No hints"] and stars_in_house(tab, 1) == 2
+
+  tab.click("Carry it again")
+  tab.click("BEACH")
+  carry_beach_upstairs(tab)
+  expect missed_stars(tab) == []
+}
+
+test "two tabs keep each other's progress" {
+  (first, second) = (open("/?floor=1"), open("/?floor=2"))
+  first.click("BEACH")
+  second.click("CLICK")
+  carry_beach_upstairs(first)
+  second.click("SLICK")
+  second.reload()
+  expect spelling(second) == "SLICK" and stars_in_house(second, 1) == 3
+}
+
+test "a saved game that's damaged or breaks the rules can't put the word anywhere illegal" {
+  text = each(
+    "nonsense",
+    `{"attempts":[{"job":{"floor":99}}]}`,
+    `{"attempts":[{"job":{"floor":1},"moves":[{"respell":"PIANO"}]}]}`,
+    `{"attempts":[{"job":{"floor":1},"moves":[{"carry":{"swing":{"hinge":77,"end":"last","turn":"clockwise"}}}]}]}`,
+  )
+  tab = open("/")
+  tab.store(:local, "carry-the-word-ladder", text)
+  tab.reload()
+  expect spelling(tab) == "BENCH" and places(tab) == across(1, 6)
+}
