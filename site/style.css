@@ -40,7 +40,11 @@ button { touch-action: manipulation; }
   border-bottom: 1px solid var(--rule);
 }
 
-h1 { margin: 0 auto 0 0; color: var(--ivory); font-size: 1.35rem; }
+.masthead hgroup { display: flex; flex: 1; gap: 1rem; align-items: baseline; }
+.masthead p { margin: 0; color: #a9bdd1; }
+.masthead button { flex: none; }
+
+h1 { margin: 0; color: var(--ivory); font-size: 1.35rem; }
 
 h2 { margin: 0; color: var(--ivory); font-size: 1rem; }
 

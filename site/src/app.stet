@@ -1,5 +1,6 @@
 import icons { Icon }
 import ./parts/delivery { Delivery }
+import ./parts/help { Help }
 import ./parts/house { House }
 import ./parts/play { Play }
 import ./state/game
@@ -9,11 +10,15 @@ import ./state/stage
 
 view Page() {
   var shows_house = false
+  var shows_help = false
 
   <div class="page dark" on.keydown={keys.press(event)}>
     <title>"{schedule.current.title()} · Carry the Word Ladder"</title>
     <header class="masthead">
-      <h1>"Carry the Word Ladder"</h1>
+      <hgroup>
+        <h1>"Carry the Word Ladder"</h1>
+        <p class="wide-only">"It only bends at the vowels."</p>
+      </hgroup>
       <button
         aria-haspopup="dialog"
         aria-label="{schedule.current.title()}. Choose a job"
@@ -21,9 +26,13 @@ view Page() {
       >
         <Icon name={icons.building_2}/>{schedule.current.title()}<Icon name={icons.chevron_down}/>
       </button>
+      <button class="ghost icon" aria-label="How to play" on.click={@shows_help = true}>
+        <Icon name={icons.circle_question_mark}/>
+      </button>
     </header>
     <Job/>
     if @shows_house { <House on.close={@shows_house = false}/> }
+    if @shows_help { <Help on.close={@shows_help = false}/> }
   </div>
 }
 

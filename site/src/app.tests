@@ -44,3 +44,25 @@ test "Undo takes back one move, and Start over takes back all of them" {
   tab.click("Start over")
   expect places(tab) == across(1, 6)
 }
+
+test "Alf talks a new player through the first floor" {
+  tab = open("/")
+  expect remark(tab).contains("Drag it along the hall")
+  press_all(tab, "right right right right right")
+  expect remark(tab).contains("Pick a word that adds a hinge")
+  press_all(tab, "3 a")
+  expect remark(tab).contains("press a round button")
+  tab.press(",")
+  expect remark(tab).contains("swing the other in")
+  tab.press("[")
+  expect remark(tab).contains("all the way up")
+}
+
+test "the help opens, lists the keys, and closes" {
+  tab = open("/")
+  tab.click("How to play")
+  tab.click("Keys")
+  expect tab.is_visible("Swing Zoe's end clockwise")
+  tab.press("escape")
+  expect not tab.is_visible("Swing Zoe's end clockwise")
+}

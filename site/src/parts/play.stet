@@ -17,7 +17,9 @@ pub view Play(trip: Journey) {
       <Toolbar trip={trip}/>
     </section>
     <aside class="clipboard">
-      <Speech remark={game.complaint else hints.remark else remarks.on_arrival(schedule.current)}/>
+      <Speech
+        remark={game.complaint else hints.remark else remarks.small_talk(schedule.current, trip)}
+      />
       <Speller load={trip.load()}/>
       <section class="so-far">
         <header>

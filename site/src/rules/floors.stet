@@ -18,7 +18,7 @@ pub fn Floor.plan(self) -> Plan { Plan.read(@drawing) }
 
 const floors: List<Floor> = [
   Floor {
-    remark: "It won't take that corner with only one vowel. Find it another.",
+    remark: "This BENCH has to go up those stairs. Drag it along the hall, or use the arrows.",
     drawing: """
       ########=##
       ########=##

@@ -2,7 +2,8 @@
 import ../picture/furniture
 import ../rules/assignment { Assignment }
 import ../rules/floors
-import ../rules/load { Move, Refusal }
+import ../rules/journey { Journey }
+import ../rules/load { Load, Move, Refusal }
 import ../rules/pose { End }
 import ../rules/words
 
@@ -13,13 +14,28 @@ pub table name_of(end: End) -> Str {
   :last  => "Zoe"
 }
 
-pub fn on_arrival(job: Assignment) -> Remark {
+// What Alf says when there's nothing else to say.
+pub fn small_talk(job: Assignment, trip: Journey) -> Remark {
   text: Text = match job {
+    :floor(1) if not trip.moves.is_empty() => coaching(trip.load())
     :floor(number) => floors.get(number).remark
-    :odd_job(_, _) => "I've measured it. It'll go, but not spelled like that."
+    :odd_job(_, _) => "I've measured it. It'll go, but not as {trip.job.start.word}."
   }
 
   Remark { speaker: :first, text }
+}
+
+// The first floor teaches the game. Its corner takes a word that's hinged in the middle.
+fn coaching(load: Load) -> Str {
+  if load.squares.all(square => square.x == load.squares[0].x) {
+    "That's the way. Line it up with the stairs, and slide it all the way up."
+  } else if load.is_bent_at(2) {
+    "Lovely. Get one end into the stairwell, and then swing the other in behind it."
+  } else if words.is_hinge(load.word, 2) {
+    "Now it bends in the middle. Slide that vowel under the stairs, and press a round button to swing."
+  } else {
+    "It only bends at a vowel, and this corner needs one in the middle. Pick a word that adds a hinge."
+  }
 }
 
 pub fn on_refusal(word: Str, move: Move, refusal: Refusal) -> Remark {
