@@ -31,7 +31,7 @@ pub view Delivery(trip: Journey) {
       <Receipt trip={trip}/>
       <Ladder
         rungs={trip.ladder()}
-        moves_made={replay.moves_shown}
+        moves_made={replay.moves_half_shown}
         can_choose={true}
         on.choose={replay.go_to(value)}
       />

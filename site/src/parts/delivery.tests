@@ -58,6 +58,19 @@ test "the replay runs to the end by itself, and Play starts it again" {
   expect tab.is_visible("Move 1 of 13") and current_rung(tab) == ["BEACH"]
 }
 
+test "the list always marks the word that the replay is showing" {
+  tab = delivered_by_way_of(["BEACH", "PEACH", "REACH"])
+  tab.click("Go to word 1, BENCH")
+  always(
+    () => current_rung(tab) == [tab.texts(css(".word .letter")).join("")],
+    () => {
+      tab.click("Play")
+      wait(3s)
+    },
+  )
+  expect current_rung(tab) == ["REACH"]
+}
+
 test "the slider and the list each move the replay" {
   tab = delivered_by_way_of(["BEACH", "PEACH"])
   tab.type("Move", "8")

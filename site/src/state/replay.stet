@@ -12,6 +12,9 @@ pub var is_playing = false
 
 pub live moves_shown = @playhead.floor().to_int_clamped(0, game.trip?.moves.size else 0)
 
+// A letter flips halfway through its change, so that's when the list moves on too.
+pub live moves_half_shown = @playhead.round().to_int_clamped(0, game.trip?.moves.size else 0)
+
 pub fn begin() {
   @playhead = 0.0
   @is_playing = not Window.matches_media("(prefers-reduced-motion: reduce)")
