@@ -66,3 +66,15 @@ test "the help opens, lists the keys, and closes" {
   tab.press("escape")
   expect not tab.is_visible("Swing Zoe's end clockwise")
 }
+
+test "Undo also takes back Start over, until another move is made" {
+  tab = open("/")
+  press_all(tab, "right 3 a")
+  tab.click("Start over")
+  tab.click("Undo")
+  expect spelling(tab) == "BEACH" and places(tab) == across(2, 6)
+
+  tab.click("Start over")
+  press_all(tab, "left ctrl+z ctrl+z")
+  expect spelling(tab) == "BENCH" and places(tab) == across(1, 6) and tab.is_disabled("Undo")
+}

@@ -14,7 +14,7 @@ pub view Toolbar(trip: Journey) {
       <SlideButton direction={:right}><Icon name={icons.arrow_right}/></SlideButton>
     </div>
     <div class="group">
-      <button aria-label="Undo" disabled={trip.moves.is_empty()} on.click={game.undo()}>
+      <button aria-label="Undo" disabled={not game.can_undo} on.click={game.undo()}>
         <Icon name={icons.undo_2}/><span class="wide-only">"Undo"</span>
       </button>
       <button aria-label="Start over" disabled={trip.moves.is_empty()} on.click={game.start_over()}>

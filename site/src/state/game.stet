@@ -24,12 +24,18 @@ pub var picked: Int? = none
 pub var complaint: Remark? = none
 pub var had_hint = false
 
+// What Start over threw away, and whether it had a hint. Undo brings it back until the next move.
+var abandoned: (Journey, Bool)? = none
+
+pub live can_undo = @trip?.moves.is_empty() == false or @abandoned is not none
+
 task open_job {
   restart on schedule.current
 
   @trip = none
   @is_measuring = true
   @picked = none
+  @abandoned = none
   stage.clear()
 
   wanted = schedule.current
@@ -47,6 +53,7 @@ pub fn attempt(move: Move) {
   if current.is_delivered() { return }
   if current.refusal(move) is some(refusal) { return complain(move, refusal) }
   _ = current.make(move)
+  @abandoned = none
   stage.play(current.step(current.moves.size - 1))
   moved_on()
 }
@@ -78,6 +85,12 @@ pub fn note_hint() {
 }
 
 pub fn undo() {
+  if @abandoned.take() is some((earlier, earlier_had_hint)) {
+    @trip = earlier
+    @had_hint = @had_hint or earlier_had_hint
+    return moved_on()
+  }
+
   edit current = @trip else return
   if current.is_delivered() { return }
   stage.play(current.undo() else return, is_backward: true)
@@ -86,6 +99,7 @@ pub fn undo() {
 
 pub fn start_over() {
   current = @trip else return
+  @abandoned = (current, @had_hint)
   @trip = Journey(current.job)
   @picked = none
   @had_hint = false
