@@ -5,6 +5,7 @@
 :root {
   --font-letters: Rockwell, "Roboto Slab", "Bitter", "DejaVu Serif", Georgia, serif;
   --font-heading: var(--font-letters);
+  --font-size: 15px;
   --night: #1b3149;
   --panel: #132436;
   --rule: #ffffff1f;
@@ -25,12 +26,14 @@ html, body { background: var(--panel); }
   display: grid;
   grid-template: auto minmax(0, 1fr) / minmax(0, 1fr);
   height: 100dvh;
-  min-height: 32rem;
   background: var(--panel);
   outline: none;
 }
 
 button { touch-action: manipulation; }
+
+.masthead button:not(.ghost), .onward button:not(.primary) { background: #213b56; }
+.masthead button:enabled:hover, .onward button:not(.primary):hover { background: #2f5277; }
 
 .masthead {
   display: flex;
@@ -62,7 +65,9 @@ main { display: grid; grid-template: minmax(0, 1fr) / minmax(0, 1fr) 24rem; }
     radial-gradient(#244463, var(--night) 75%);
 }
 
-.hall.waiting { place-items: center; color: #c5d4e3; font-size: 1.1rem; }
+.hall.waiting { place-items: center; grid-template: 1fr / 1fr; color: #c5d4e3; font-size: 1.1rem; }
+
+.waiting p { display: grid; gap: 1rem; text-align: center; }
 
 .board { width: 100%; height: 100%; user-select: none; -webkit-user-select: none; }
 
@@ -86,11 +91,25 @@ main { display: grid; grid-template: minmax(0, 1fr) / minmax(0, 1fr) 24rem; }
   .page, main { display: block; height: auto; }
   .page { min-height: 100dvh; }
   .masthead { padding: 0.5rem 0.75rem; }
-  h1 { font-size: 1rem; }
+  h1 { font-size: 1rem; line-height: 1.15; }
+  .masthead button[aria-haspopup] svg:first-child { display: none; }
   .hall { display: block; padding: 0.25rem 0.25rem 0.75rem; }
   .hall.waiting { display: grid; height: 60dvh; }
   .board { display: block; height: auto; max-height: 52dvh; margin-bottom: 0.25rem; }
-  .toolbar { gap: 0.75rem; }
+  .toolbar { gap: 0.5rem; padding-inline: 0.25rem; }
+  .toolbar button { min-width: min(2.75rem, 11.5vw); padding-inline: 0; }
   .toolbar .group { gap: 0.25rem; }
   .clipboard { gap: 0.9rem; padding: 0.75rem; border: 0; }
+}
+
+/* On a phone that's on its side, the buttons stand beside the hallway to leave it the full height. */
+@media (max-height: 30rem) and (orientation: landscape) {
+  .masthead { padding-block: 0.2rem; }
+  main { grid-template-columns: minmax(0, 1fr) 17rem; }
+  .hall { padding: 0.25rem 0.5rem; }
+  .hall:has(.group) { grid-template: minmax(0, 1fr) / minmax(0, 1fr) auto; }
+  .toolbar:has(.group), .toolbar .group { flex-direction: column; gap: 0.25rem; }
+  .toolbar button { min-height: 2.25rem; padding-inline: 0; }
+  .toolbar .wide-only { display: none; }
+  .clipboard { gap: 0.75rem; padding: 0.75rem; }
 }

@@ -3,6 +3,7 @@ import ./parts/delivery { Delivery }
 import ./parts/help { Help }
 import ./parts/house { House }
 import ./parts/play { Play }
+import ./picture/van { Van }
 import ./state/game
 import ./state/keys
 import ./state/schedule
@@ -47,6 +48,7 @@ view Job() {
     <main class="hall waiting">
       <p role="status">
         if game.is_measuring {
+          <Van/>
           "Measuring the hallway…"
         } else {
           "This hallway didn't pass inspection. Choose another."

@@ -78,3 +78,27 @@ test "Undo also takes back Start over, until another move is made" {
   press_all(tab, "left ctrl+z ctrl+z")
   expect spelling(tab) == "BENCH" and places(tab) == across(1, 6) and tab.is_disabled("Undo")
 }
+
+test "nothing spills off the side of a small phone" {
+  set_time_limit(120s)
+  tab = open("/?floor=12")
+  tab.resize(340, 700)
+  expect not tab.overflows_horizontally(css("html"))
+  tab.click("Floor 12. Choose a job")
+  expect not tab.overflows_horizontally(css("dialog"))
+}
+
+test "a phone on its side shows the whole hallway and its buttons" {
+  set_time_limit(120s)
+  tab = open("/?floor=12")
+  tab.resize(844, 390)
+  for target in [css(".board"), css(".hint")] {
+    box = tab.bounding_box(target)
+    expect box.y + box.height <= 390.0
+  }
+}
+
+test "a player who presses things at random can't break the page" {
+  set_time_limit(120s)
+  open("/?floor=2").run_random_steps(150)
+}

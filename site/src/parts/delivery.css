@@ -49,5 +49,5 @@ input[type="range"] { flex: 0 1 20rem; min-width: 0; }
 
 @keyframes stamp { from { scale: 2.2; opacity: 0; } }
 
-.onward { display: flex; gap: 0.5rem; margin-top: auto; }
+.onward { position: sticky; bottom: 0; display: flex; gap: 0.5rem; margin-top: auto; }
 .onward > :global(*) { flex: 1; min-height: 2.75rem; }

@@ -33,3 +33,8 @@ text {
   text-anchor: middle;
   dominant-baseline: central;
 }
+
+/* The squares are small on a phone, so the handles take up more of them. */
+@media (max-width: 36rem) {
+  .handle-face { scale: 1.3; }
+}

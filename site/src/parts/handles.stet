@@ -71,13 +71,15 @@ view Handle(swing: Swing, at: Point, label: Str) {
     on.focus={pointer.aim_at(swing)}
     on.blur={pointer.aim_at(none)}
   >
-    <circle class="touch-area" r="24"/>
-    <circle class="knob" r="17"/>
-    <path
-      class="arrow"
-      transform="scale({motion.quarters(swing.turn)} 1)"
-      d="M 7 5 A 8.5 8.5 0 1 1 7.5 -4 M 8.5 -10 v 6.5 h -6.5"
-    />
+    <g class="handle-face">
+      <circle class="touch-area" r="24"/>
+      <circle class="knob" r="17"/>
+      <path
+        class="arrow"
+        transform="scale({motion.quarters(swing.turn)} 1)"
+        d="M 7 5 A 8.5 8.5 0 1 1 7.5 -4 M 8.5 -10 v 6.5 h -6.5"
+      />
+    </g>
   </g>
 }
 

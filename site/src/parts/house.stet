@@ -1,6 +1,7 @@
 // The house from the street, with a window for each floor, and the odd jobs below it.
 import icons { Icon }
 import widgets/dialog
+import ../picture/van { Van }
 import ../rules/assignment { Assignment }
 import ../rules/floors
 import ../rules/odd_jobs { Bulk }
@@ -21,6 +22,7 @@ pub view House(on.close) {
         for number in reverse 1..=floors.count { <Storey number={number} on.choose={on.close()}/> }
       </nav>
       <section class="odd-jobs">
+        <Van/>
         <h3>"Odd jobs"</h3>
         <p>
           "A new hallway every time, drawn and solved on the spot. Send a friend its address, and they get the same one."

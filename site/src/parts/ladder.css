@@ -1,7 +1,7 @@
 .ladder { --wood: #b98a54; display: flex; margin: 0; padding: 0; list-style: none; }
 
 /* During play the ladder lies on its side, and wraps. */
-.ladder:not(.tall) { flex-wrap: wrap; row-gap: 0.5rem; }
+.ladder:not(.tall) { flex-wrap: wrap; row-gap: 0.5rem; padding-left: 3px; }
 
 .ladder:not(.tall) li {
   margin: 0 0 0 -3px;

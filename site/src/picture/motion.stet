@@ -5,7 +5,7 @@ import ../rules/load { Load }
 import ./canvas { Point, middle_of }
 
 // A trail has this many points for each move, so that a swing looks round.
-const strides_per_move = 8
+const strides_per_move = 16
 
 pub data Sprite { word: Text, points: List<Point> }
 

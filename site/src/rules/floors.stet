@@ -41,7 +41,7 @@ const floors: List<Floor> = [
       ........##
       ...CLOCK##
       ........##
-      .....#####
+      o...o#####
       """,
   },
   Floor {
@@ -54,20 +54,20 @@ const floors: List<Floor> = [
       .E.######
       .S.======
       ...######
-      ...######
+      o..######
       """,
   },
   Floor {
     remark: "We can lift an end over furniture, but we can't put it down there.",
     drawing: """
-      .....#####
+      ....o#####
       .......###
       .oLAMPS###
       .....#####
       .....#####
       #....#####
       #....=====
-      #....#####
+      #o..o#####
       """,
   },
   Floor {
@@ -86,11 +86,11 @@ const floors: List<Floor> = [
   Floor {
     remark: "Three corners, and mind the paintwork.",
     drawing: """
-      ######.....###
-      ######........
+      ######o...o###
+      ######.......o
       ######......P.
       ######......L.
-      ######......A.
+      ######o.....A.
       #######...##N#
       =======...##T#
       #######...##E#
@@ -117,9 +117,9 @@ const floors: List<Floor> = [
       #..PLATES##
       #..o.....##
       #....######
-      .....######
+      o....######
       .....======
-      .....######
+      ....o######
       """,
   },
   Floor {
@@ -139,7 +139,7 @@ const floors: List<Floor> = [
   Floor {
     remark: "It's light, at least. It just doesn't go anywhere.",
     drawing: """
-      #######....###
+      #######o...###
       #######.......
       #######.......
       #######.....Bo
@@ -160,7 +160,7 @@ const floors: List<Floor> = [
       .E......######
       .R......######
       ....#...######
-      ....#...######
+      ...o#...######
       """,
   },
   Floor {

@@ -29,6 +29,7 @@ pub action ask() {
   skip if running
 
   trip = copy game.trip else return
+  if trip.is_delivered() { return }
   (hallway, load) = (trip.job.hallway, trip.load())
   if moves_ahead().is_empty() {
     @known_route = await worker.run(() => Route.find(hallway, load)) else Route.find(hallway, load)
