@@ -57,14 +57,12 @@ view Replay(trip: Journey) {
   </svg>
 }
 
-// The footprints of the mover who holds letter `at`.
+// The path of the mover who holds letter `at`.
 view Trail(trip: Journey, at: Int) {
-  live whole = motion.trail(trip, at)
-
   <path
     class="trail"
     class.first={at == 0}
-    d={line_through(motion.so_far(@whole, replay.playhead))}
+    d={line_through(motion.trail(trip, at, replay.playhead))}
   />
 }
 

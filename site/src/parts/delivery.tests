@@ -81,6 +81,9 @@ test "the slider and the list each move the replay" {
   trail = tab.attribute(css(".trail.first"), "d") else ""
   expect trail.starts_with("M 60 360 ") and trail.ends_with(" L 360 360")
 
+  // Zoe has swung from the end of the row up into the stairwell.
+  expect (tab.attribute(css(".trail:not(.first)"), "d") else "").ends_with(" L 480 240")
+
   tab.click("Go to word 2, BEACH")
   expect spelling(tab) == "BEACH" and places(tab) == across(1, 6) and tab.is_visible("Move 1 of 13")
 }

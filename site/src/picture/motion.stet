@@ -4,8 +4,8 @@ import ../rules/journey { Journey, Step }
 import ../rules/load { Load }
 import ./canvas { Point, middle_of }
 
-// A trail has this many points for each move, so that a swing looks round.
-const strides_per_move = 16
+// A trail has this many points for each swing, so that it looks round.
+const strides_per_swing = 16
 
 pub data Sprite { word: Text, points: List<Point> }
 
@@ -46,15 +46,18 @@ pub fn along(trip: Journey, playhead: F64) -> Sprite {
   during(trip.step(index), playhead - F64(index))
 }
 
-// The whole way that one letter goes.
-pub fn trail(trip: Journey, at: Int) -> List<Point> {
-  List.filled_by(
-    trip.moves.size * strides_per_move + 1,
-    stride => along(trip, F64(stride) / F64(strides_per_move)).points[at],
-  )
-}
+// The way that one letter has come so far.
+pub fn trail(trip: Journey, at: Int, playhead: F64) -> List<Point> {
+  var points: List<Point> = [middle_of(trip.job.start.squares[at])]
+  for index, move in trip.moves {
+    covered = min(playhead - F64(index), 1.0)
+    if covered <= 0.0 { break }
+    strides = if move is :carry(:swing(_)) { strides_per_swing } else { 1 }
+    step = trip.step(index)
+    for stride in 1..=strides {
+      points.push(during(step, covered * F64(stride) / F64(strides)).points[at])
+    }
+  }
 
-// The part of a trail that the playhead has covered.
-pub fn so_far(whole: [Point], playhead: F64) -> [Point] {
-  whole[..=(playhead * F64(strides_per_move)).floor().to_int_clamped(0, whole.size - 1)]
+  points
 }
