@@ -94,3 +94,12 @@ pub fn Load.after(self, hallway: Hallway, move: Move) -> Load? {
     :respell(word) => Load { word, squares: copy @squares }
   }
 }
+
+// This says where the word may bend without relying on is_bent_at. A consonant lies exactly between
+// its two neighbors.
+pub proof fn consonants_hold_it_straight(load: Load, hallway: Hallway, at: Int) {
+  require pose.fits(hallway, load.squares)
+  require 0 < at < load.word.size - 1 and not words.is_vowel(load.word[at])
+  claim load.squares[at - 1].x + load.squares[at + 1].x == 2 * load.squares[at].x
+  claim load.squares[at - 1].y + load.squares[at + 1].y == 2 * load.squares[at].y
+}
