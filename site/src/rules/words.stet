@@ -24,7 +24,6 @@ pub fn changed_position(before: Str, after: Str) -> Int? {
   var found: Int? = none
   for at in 0..before.size {
     invariant every i in 0..at { (before[i] != after[i]) == (found == i) }
-    invariant if found is some(first) { 0 <= first < at }
 
     if before[at] == after[at] { continue }
     if found is not none { return none }
