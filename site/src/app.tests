@@ -102,3 +102,13 @@ test "a player who presses things at random can't break the page" {
   set_time_limit(120s)
   open("/?floor=2").run_random_steps(150)
 }
+
+test "an undone slide is played backward" {
+  tab = open("/")
+  tab.press("right")
+  expect places(tab) == across(2, 6)
+  tab.click("Undo")
+  expect place_of(tab, css(".letter:first-of-type")) == (2, 6)
+  wait(100ms)
+  expect place_of(tab, css(".letter:first-of-type")) == (1, 6)
+}

@@ -126,3 +126,21 @@ test "a touch that's interrupted swings nothing" {
   tab.cancel_touch()
   expect places(tab) == across(6, 6) and tab.count(css(".ghost-word")) == 0
 }
+
+test "a second finger doesn't take over a drag" {
+  tab = open("/")
+  tab.finger_down(board, 180.0, 360.0)
+  tab.finger_down(board, 480.0, 420.0, finger: 2)
+  tab.finger_move(board, 540.0, 420.0, finger: 2)
+  tab.finger_up(finger: 2)
+  expect places(tab) == across(1, 6)
+  tab.finger_move(board, 240.0, 360.0)
+  expect places(tab) == across(2, 6)
+}
+
+test "a dotted track curves from an end of the word to its handle" {
+  tab = open("/")
+
+  // The one clear swing lifts B from (1, 6) to (2, 5). An arc's flag of 1 means clockwise.
+  expect tab.attribute(css(".track"), "d") == "M 60 360 A 60 60 0 0 1 120 300"
+}
