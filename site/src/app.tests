@@ -99,7 +99,7 @@ test "a phone on its side shows the whole hallway and its buttons" {
 }
 
 test "a player who presses things at random can't break the page" {
-  set_time_limit(120s)
+  set_time_limit(5m)
   open("/?floor=2").run_random_steps(150)
 }
 

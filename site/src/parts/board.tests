@@ -99,13 +99,14 @@ test "dragging a mover swings their end when the pointer lets go" {
   expect places(tab) == [(8, 8), (8, 7), (8, 6), (9, 6), (10, 6)]
 }
 
-test "a mover who's dragged back to where they were stays put" {
+test "a mover who's dragged back to where they were stays put, and says what dragging does" {
   tab = at_the_corner()
   hold(tab, 5.2, 6.0)
   point_at(tab, 7.0, 7.0)
   point_at(tab, 5.5, 6.0)
   tab.pointer_up()
   expect places(tab) == across(6, 6)
+  expect remark(tab).starts_with("Alf: Drag me round a vowel")
 }
 
 test "a mover who's dragged into a wall shows it, and refuses" {

@@ -65,19 +65,17 @@ pub fn pick(at: Int) {
 }
 
 pub fn type_letter(letter: u8) {
-  at = @picked else return ask_for_a_pick()
+  at = @picked else return say(remarks.nothing_picked)
   word = @trip?.load().word else return
   attempt(:respell(words.with_letter(word, at, letter)))
 }
 
 pub fn swing_at_picked(end: End, turn: Turn) {
-  hinge = @picked else return ask_for_a_pick()
+  hinge = @picked else return say(remarks.nothing_picked)
   attempt(:carry(:swing(Swing { hinge, end, turn })))
 }
 
-fn ask_for_a_pick() {
-  @complaint = Remark { speaker: :first, text: "Which letter? Click one, or press its number." }
-}
+pub fn say(remark: Remark) { @complaint = remark }
 
 pub fn note_hint() {
   @had_hint = true

@@ -23,21 +23,20 @@ pub fn reaches(hallway: Hallway, load: Load) -> List<Reach> {
 
 // The swing that takes a mover nearest to the pointer, or none if they're nearest where they are.
 pub fn swing_toward(hallway: Hallway, load: Load, end: End, pointer: Point) -> Swing? {
-  // A blocked swing has to be aimed at more exactly, so that a clear one wins a near thing.
-  nearest = try reaches(hallway, load)
-    .filter(reach => reach.swing.end == end)
-    .min_by(
-      reach => (
-        pointer.distance_to(middle_of(reach.landing))
-          + (if reach.is_clear { 0.0 } else { unit / 2.0 })
-      ).to_int_clamped(0, 100_000)
-    )
+  choices = reaches(hallway, load).filter(reach => reach.swing.end == end)
+  nearest = try choices.min_by(reach => miss(reach, pointer))
   to_landing = pointer.distance_to(middle_of(nearest.landing))
   if to_landing < pointer.distance_to(middle_of(tip(load.squares, end))) {
     nearest.swing
   } else {
     none
   }
+}
+
+// A blocked swing has to be aimed at more exactly, so that a clear one wins when it's close.
+fn miss(reach: Reach, pointer: Point) -> Int {
+  handicap = if reach.is_clear { 0.0 } else { unit / 2.0 }
+  (pointer.distance_to(middle_of(reach.landing)) + handicap).to_int_clamped(0, 100_000)
 }
 
 // The slides that would bring one square closer to another, with the more direct one first.

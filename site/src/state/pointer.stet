@@ -5,6 +5,7 @@ import ../rules/load { Load }
 import ../rules/pose { End, Swing }
 import ./game
 import ./gestures
+import ./remarks
 
 pub type Grip = letter(Int) | mover(End)
 
@@ -76,7 +77,11 @@ pub fn release(id: Int) {
   if held.id != id { return }
   match held.grip {
     :letter(at) => if not held.has_moved { game.pick(at) }
-    :mover(_) => if @aim is some(swing) { game.attempt(:carry(:swing(swing))) }
+    :mover(end) => if @aim is some(swing) {
+      game.attempt(:carry(:swing(swing)))
+    } else {
+      game.say(remarks.on_being_tugged(end))
+    }
   }
 
   cancel()

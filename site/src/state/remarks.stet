@@ -38,6 +38,18 @@ fn coaching(load: Load) -> Str {
   }
 }
 
+pub const nothing_picked = Remark {
+  speaker: :first,
+  text: "Which letter? Click one, or press its number.",
+}
+
+pub fn on_being_tugged(speaker: End) -> Remark {
+  Remark {
+    speaker,
+    text: "Drag me round a vowel to swing my end. To slide the word, drag a letter.",
+  }
+}
+
 pub fn on_refusal(word: Str, move: Move, refusal: Refusal) -> Remark {
   speaker: End = if move is :carry(:swing(swing)) { swing.end } else { :last }
   Remark { speaker, text: reason(word, move, refusal) }
