@@ -1,7 +1,7 @@
 // A word as it lies in a hallway, and the three things that the movers can do with it.
-import ./grid { Square }
+import ./grid { Direction, Square }
 import ./hallway { Hallway }
-import ./pose { Carry, Obstacle }
+import ./pose { Carry, Obstacle, Swing }
 import ./words
 
 pub type Move = carry(Carry) | respell(Text)
@@ -102,4 +102,69 @@ pub proof fn consonants_hold_it_straight(load: Load, hallway: Hallway, at: Int) 
   require 0 < at < load.word.size - 1 and not words.is_vowel(load.word[at])
   claim load.squares[at - 1].x + load.squares[at + 1].x == 2 * load.squares[at].x
   claim load.squares[at - 1].y + load.squares[at + 1].y == 2 * load.squares[at].y
+}
+
+// A slide moves every letter one square in its direction, so the word keeps its shape.
+pub proof fn slides_keep_its_shape(load: Load, hallway: Hallway, way: Direction, next: Load) {
+  require load.after(hallway, :carry(:slide(way))) == next
+  claim every at in 0..load.word.size {
+    offset(load.squares[at], next.squares[at]) == match way {
+      :up => (0, -1)
+      :right => (1, 0)
+      :down => (0, 1)
+      :left => (-1, 0)
+    }
+  }
+
+  claim every at in 0..load.word.size {
+    offset(next.squares[0], next.squares[at]) == offset(load.squares[0], load.squares[at])
+  }
+}
+
+// A swing takes the letters on one side of its hinge a quarter of the way round it, and leaves the
+// rest where they are.
+pub proof fn swings_turn_one_end(load: Load, hallway: Hallway, swing: Swing, next: Load) {
+  require load.after(hallway, :carry(:swing(swing))) == next
+  claim every at in 0..load.word.size {
+    (x, y) = offset(load.squares[swing.hinge], load.squares[at])
+    offset(load.squares[swing.hinge], next.squares[at]) == match swing.turn {
+      _ if not is_on_end(swing, at) => (x, y)
+      :clockwise => (-y, x)
+      :counterclockwise => (y, -x)
+    }
+  }
+}
+
+// A swing bends or straightens the word at its own hinge. Every other bend stays, and still goes
+// the same way.
+pub proof fn swings_change_one_bend(load: Load, hallway: Hallway, swing: Swing, next: Load) {
+  require load.after(hallway, :carry(:swing(swing))) == next
+  claim next.is_bent_at(swing.hinge) != load.is_bent_at(swing.hinge)
+  claim every at in 1..load.word.size - 1 {
+    (bend(next.squares, at) == bend(load.squares, at)) == (at != swing.hinge)
+  }
+}
+
+spec fn offset(from: Square, to: Square) -> (Int, Int) { (to.x - from.x, to.y - from.y) }
+
+spec fn is_on_end(swing: Swing, at: Int) -> Bool {
+  match swing.end {
+    :first => at < swing.hinge
+    :last => at > swing.hinge
+  }
+}
+
+// The quarter turns clockwise that someone who's reading along the word makes at a letter.
+spec fn bend(squares: [Square], at: Int) -> Int {
+  (x, y) = offset(squares[at - 1], squares[at])
+  onward = offset(squares[at], squares[at + 1])
+  if onward == (x, y) {
+    0
+  } else if onward == (-y, x) {
+    1
+  } else if onward == (y, -x) {
+    3
+  } else {
+    2
+  }
 }
