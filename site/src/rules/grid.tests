@@ -1,4 +1,8 @@
 import math { tau }
+import ./words
+
+// No letter is farther than this from a hinge, since a hinge is never at the end of a word.
+const longest_arm = words.longest - 2
 
 const hinge = Square { x: 10, y: 20 }
 
@@ -10,8 +14,9 @@ test "a direction turns the same way as a square does" (direction: Direction, tu
 }
 
 test "an arc has just the squares that a finely traced quarter circle visits" {
-  (x, y, turn) = (each(-5..=5), each(-5..=5), each(Turn.clockwise, Turn.counterclockwise))
-  if not (1 <= x.abs() + y.abs() <= 5) { return }
+  (x, y) = (each(-longest_arm..=longest_arm), each(-longest_arm..=longest_arm))
+  turn = each(Turn.clockwise, Turn.counterclockwise)
+  if not (1 <= x.abs() + y.abs() <= longest_arm) { return }
 
   var visited = Set<Square>()
   for step in 0..=1000 {

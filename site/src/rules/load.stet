@@ -71,6 +71,14 @@ pub fn Load.after(self, hallway: Hallway, move: Move) -> Load? {
     words.is_hinge(@word, swing.hinge)
   }
 
+  // A slide, or a swing at a hinge, is allowed just when its way is clear.
+  claim if move is :carry(carry) {
+    (result is not none) == match carry {
+      :swing(swing) if not words.is_hinge(@word, swing.hinge) => false
+      else => pose.is_clear(hallway, @squares, carry)
+    }
+  }
+
   // A spelling change alters exactly one letter, and moves none.
   claim if result is some(next) and move is :respell(_) {
     next.squares == @squares

@@ -1,3 +1,4 @@
+import ./floors
 import ./grid { Turn }
 import ./hallway { Plan }
 import ./pose { End, Swing }
@@ -55,6 +56,23 @@ test "an end swings over furniture but not through a wall, and can't land on eit
     == :blocked(:wall(Square { x: 3, y: 3 }))
   expect load.refusal(hallway, swing(2, :last, :counterclockwise))
     == :blocked(:furniture(Square { x: 2, y: 0 }))
+}
+
+test "a wall stops a swing even if only an inner letter would meet it" {
+  (hallway, start) = read(floors.get(11).drawing)
+  var load = start
+  for hinge in [1, 2] {
+    load = load.after(hallway, swing(hinge, :first, :clockwise)) else panic("refused")
+  }
+
+  // The H of HEATER curls in close to the hinge. It's the E after it that meets two walls.
+  around_fifth = swing(4, :first, :clockwise)
+  expect places(load) == [(2, 3), (2, 2), (1, 2), (1, 3), (1, 4), (1, 5)]
+  expect load.refusal(hallway, around_fifth) == :blocked(:wall(Square { x: 3, y: 2 }))
+
+  var widened = copy hallway
+  for y in [2, 3] { widened.rows[y][3] = :furniture }
+  expect load.refusal(widened, around_fifth) is none
 }
 
 test "a word can't fold onto itself" {

@@ -58,8 +58,25 @@ fn swung(pose: [Square], swing: Swing, at: Int) -> Square {
 
 // Returns something that stops a carry, or none if the way is clear.
 pub fn obstacle(hallway: Hallway, pose: [Square], carry: Carry) -> Obstacle? {
+  claim (result is none) == is_clear(hallway, pose, carry)
+
   if obstacle_under(hallway, moved(pose, carry)) is some(found) { return found }
   if carry is :swing(swing) { :wall(try wall_in_swing(hallway, pose, swing)) } else { none }
+}
+
+// The letters fit where they land, and none of them meets a wall on its way there. Nothing else
+// stops a swing, so it can pass over furniture and over the rest of the word.
+pub spec fn is_clear(hallway: Hallway, pose: [Square], carry: Carry) -> Bool {
+  fits(hallway, moved(pose, carry))
+    and if carry is :swing(swing) { misses_walls(hallway, pose, swing) } else { true }
+}
+
+spec fn misses_walls(hallway: Hallway, pose: [Square], swing: Swing) -> Bool {
+  every at in 0..pose.size {
+    if swing.moves(at) {
+      every crossed in pose[at].arc(pose[swing.hinge], swing.turn) { hallway.at(crossed) != :wall }
+    }
+  }
 }
 
 fn obstacle_under(hallway: Hallway, pose: [Square]) -> Obstacle? {
@@ -77,6 +94,8 @@ fn obstacle_under(hallway: Hallway, pose: [Square]) -> Obstacle? {
 }
 
 fn wall_in_swing(hallway: Hallway, pose: [Square], swing: Swing) -> Square? {
+  claim (result is none) == misses_walls(hallway, pose, swing)
+
   for at, square in pose {
     if not swing.moves(at) { continue }
     for crossed in square.arc(pose[swing.hinge], swing.turn) {
