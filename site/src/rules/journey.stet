@@ -81,3 +81,20 @@ pub fn Journey.ladder(self) -> List<Rung> {
 
   rungs
 }
+
+// Allowed moves lead back through every position to the start, which the job has solved. So the
+// word can never get stuck, and there's always a hint to give.
+pub proof fn can_be_retraced(trip: Journey, index: Int) {
+  require 0 <= index < trip.moves.size
+  claim trip.loads[index + 1].after(
+    trip.job.hallway,
+    load.reversal(trip.loads[index], trip.moves[index]),
+  ) == trip.loads[index]
+
+  load.moves_can_be_reversed(
+    trip.loads[index],
+    trip.job.hallway,
+    trip.moves[index],
+    trip.loads[index + 1],
+  )
+}

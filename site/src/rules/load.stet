@@ -85,6 +85,8 @@ pub fn Load.after(self, hallway: Hallway, move: Move) -> Load? {
       and any at in 0..@word.size { words.differ_only_at(@word, next.word, at) }
   }
 
+  claim if result is some(next) and move is :respell(word) { next.word == word }
+
   // A bent vowel is never replaced by a consonant, and any other change to a built-in word is
   // allowed.
   claim if move is :respell(word) {
@@ -150,6 +152,24 @@ pub proof fn swings_change_one_bend(load: Load, hallway: Hallway, swing: Swing, 
   claim next.is_bent_at(swing.hinge) != load.is_bent_at(swing.hinge)
   claim every at in 1..load.word.size - 1 {
     (bend(next.squares, at) == bend(load.squares, at)) == (at != swing.hinge)
+  }
+}
+
+// Every move can be reversed, by one move.
+pub proof fn moves_can_be_reversed(load: Load, hallway: Hallway, move: Move, next: Load) {
+  require pose.fits(hallway, load.squares) and load.after(hallway, move) == next
+  claim next.after(hallway, reversal(load, move)) == load
+}
+
+// The move that takes back one that was made from this load.
+pub spec fn reversal(load: Load, move: Move) -> Move {
+  match move {
+    :respell(_) => :respell(load.word)
+    :carry(:slide(way)) => :carry(:slide(way.turned(:clockwise).turned(:clockwise)))
+    :carry(:swing(swing)) => :carry(:swing(Swing {
+      ..swing,
+      turn: if swing.turn == :clockwise { :counterclockwise } else { :clockwise },
+    }))
   }
 }
 
