@@ -13,6 +13,10 @@ pub type Journey {
   // Each load comes from the one before it, by a move that the rules allow.
   claim every i in 0..@moves.size { @loads[i].after(@job.hallway, @moves[i]) == @loads[i + 1] }
   claim every load in @loads { pose.fits(@job.hallway, load.squares) }
+  // No move comes after the delivery.
+  claim every i in 0..@moves.size { not @loads[i].is_on_stairs(@job.hallway) }
+  // Playing never swaps the job for another.
+  claim every method { @job == old @job }
 
 pub data Step { before: Load, move: Move, after: Load }
 
@@ -23,6 +27,11 @@ pub fn Journey.new(job: Job) -> Journey { Journey { job, moves: [], loads: [job.
 
 // Makes saved moves again, up to the first that's refused.
 pub fn Journey.resume(job: Job, moves: [Move]) -> Journey {
+  claim result.job == job and moves.starts_with(result.moves)
+  claim if moves.get(result.moves.size) is some(dropped) {
+    result.is_delivered() or result.refusal(dropped) is not none
+  }
+
   var journey = Journey(job)
   for move in moves {
     if not journey.make(move) { break }
@@ -33,7 +42,11 @@ pub fn Journey.resume(job: Job, moves: [Move]) -> Journey {
 
 pub fn Journey.load(self) -> read Load { @loads[@moves.size] }
 
-pub fn Journey.is_delivered(self) -> Bool { @load().is_on_stairs(@job.hallway) }
+pub fn Journey.is_delivered(self) -> Bool {
+  claim result == every square in @load().squares { @job.hallway.at(square) == :stairs }
+
+  @load().is_on_stairs(@job.hallway)
+}
 
 pub fn Journey.changes(self) -> Int { job.count_changes(@moves) }
 
@@ -74,12 +87,38 @@ pub fn Journey.ladder(self) -> List<Rung> {
     words.changed_position(result[i - 1].word, result[i].word) is not none
   }
 
+  // Each rung marks the move that made its word out of the one before.
+  claim result[0].moves_made == 0
+  claim every i in 1..result.size { @leads_between(result[i - 1], result[i]) }
+
   var rungs: List<Rung> = [Rung { word: @job.start.word, moves_made: 0 }]
   for index, move in @moves {
+    invariant rungs.size > 0 and 0 <= rungs[rungs.size - 1].moves_made <= index
+    invariant rungs[rungs.size - 1].word == @loads[index].word
+    invariant every i in 1..rungs.size { @leads_between(rungs[i - 1], rungs[i]) }
+
     if move is :respell(word) { rungs.push(Rung { word, moves_made: index + 1 }) }
   }
 
   rungs
+}
+
+spec fn Journey.leads_between(self, lower: Rung, upper: Rung) -> Bool {
+  0 <= lower.moves_made < upper.moves_made <= @moves.size
+    and @loads[upper.moves_made - 1].word == lower.word
+    and @loads[upper.moves_made].word == upper.word
+}
+
+// This says where letters may rest without relying on `fits` or the table of grounds.
+pub proof fn letters_rest_on_open_ground(trip: Journey, position: Int, at: Int) {
+  require 0 <= position < trip.loads.size and 0 <= at < trip.loads[position].squares.size
+
+  spec squares = trip.loads[position].squares
+  claim trip.job.hallway.rows.get(squares[at].y)?.get(squares[at].x) is some(:floor | :stairs)
+  claim every other, square in squares { other == at or square != squares[at] }
+  claim if at > 0 {
+    (squares[at].x - squares[at - 1].x).abs() + (squares[at].y - squares[at - 1].y).abs() == 1
+  }
 }
 
 // Allowed moves lead back through every position to the start, which the job has solved. So the

@@ -9,6 +9,8 @@ pub const longest = 7
 
 pub fn is_vowel(letter: u8) -> Bool { letter is 'A' | 'E' | 'I' | 'O' | 'U' }
 
+claim every letter: u8 { is_vowel(letter) == "AEIOU".bytes.has(letter) }
+
 pub fn is_word(text: Str) -> Bool { dictionary.has(text) }
 
 pub fn of_size(size: Int) -> List<Text> { dictionary.keys().filter(word => word.size == size) }
