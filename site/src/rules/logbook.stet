@@ -1,6 +1,7 @@
 // What's kept between visits: the stars for each floor, and the latest journeys.
 import json { Json }
 import ./assignment { Assignment }
+import ./floors
 import ./journey { Journey }
 import ./load { Move }
 
@@ -14,6 +15,11 @@ pub table Star | reason: Str {
 }
 
 pub fn stars_for(trip: Journey, had_hint: Bool) -> List<Star> {
+  claim result.has(:delivered) == trip.is_delivered()
+  claim result.has(:at_par) == (trip.is_delivered() and trip.changes() <= trip.job.par())
+  claim result.has(:unaided) == (trip.is_delivered() and not had_hint)
+  claim every star: Star { result.count(earned => earned == star) <= 1 }
+
   if not trip.is_delivered() { return [] }
   Star.all.filter(star => match star {
     :delivered => true
@@ -39,6 +45,17 @@ pub fn Logbook.record(edit self, attempt: Attempt, stars: Int) {
   // Playing again never costs a star that has been earned.
   claim every floor: Int { @stars_on(floor) >= old @stars_on(floor) }
   claim if attempt.job is :floor(floor) { @stars_on(floor) == max(stars, old @stars_on(floor)) }
+
+  // Playing one job earns no star on another.
+  claim every floor: floors.Number {
+    attempt.job == :floor(floor) or @stars_on(floor) == old @stars_on(floor)
+  }
+
+  // The attempt is the one that its job will resume, and no other job's is lost but the oldest, to
+  // keep to twenty.
+  claim @attempt_at(attempt.job) == attempt
+  spec others = (old @attempts).filter(other => other.job != attempt.job)
+  claim @attempts == others[if others.size < 20 { 0 } else { 1 }..] + [attempt]
 
   if attempt.job is :floor(floor) { @best[floor] = max(stars, @stars_on(floor)) }
   @attempts.retain(other => other.job != attempt.job)
