@@ -53,3 +53,17 @@ test "an odd job's address gives a friend the same hallway" {
   expect places(tab)
     == odd_jobs.make(:small, serial).start.squares.map(square => (square.x, square.y))
 }
+
+// The page runs the generator as JavaScript, and the tests in odd_jobs.tests don't.
+test "an address that was shared when the game came out still opens its hallway" {
+  set_time_limit(120s)
+  (address, word, first_square, furniture, par) = each(
+    ("/?bulk=small&job=1", "SWING", (1, 3), 0, 3),
+    ("/?bulk=heavy&job=120", "PURRING", (3, 1), 0, 3),
+    ("/?bulk=awkward&job=999999", "LACKED", (0, 7), 7, 5),
+  )
+  tab = open(address)
+  expect spelling(tab) == word and places(tab)[0] == first_square
+  expect tab.count(css(".furniture")) == furniture
+  expect tab.texts(css(".totals")) == ["0 changes · par {par}"]
+}

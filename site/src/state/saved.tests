@@ -88,3 +88,22 @@ test "a saved game that's damaged or breaks the rules can't put the word anywher
   tab.reload()
   expect spelling(tab) == "BENCH" and places(tab) == across(1, 6)
 }
+
+// This is in the form that the game saved when it came out. Don't bring it up to date.
+const first_edition = `{"best":[[1,3],[4,2]],"attempts":[`
+  + `{"job":{"floor":1},"moves":[{"respell":"BUNCH"},{"carry":{"slide":"right"}}],"had_hint":false},`
+  + `{"job":{"odd_job":["small",1]},"moves":[{"carry":{"slide":"up"}},{"carry":{"slide":"up"}},`
+  + `{"carry":{"slide":"up"}},{"carry":{"slide":"left"}},`
+  + `{"carry":{"swing":{"hinge":2,"end":"first","turn":"clockwise"}}},{"respell":"STING"}],`
+  + `"had_hint":true}]}`
+
+test "a game that was saved by the first edition resumes where it was left" {
+  tab = open("/")
+  tab.store(:local, "carry-the-word-ladder", first_edition)
+  tab.reload()
+  expect spelling(tab) == "STING" and places(tab) == [(2, 2), (1, 2), (0, 2), (0, 3), (0, 4)]
+  expect stars_in_house(tab, 1) == 3 and stars_in_house(tab, 4) == 2
+  tab.visit("/?floor=1")
+  expect spelling(tab) == "BUNCH" and places(tab) == across(2, 6)
+  expect tab.stored(:local, "carry-the-word-ladder")?.contains(`"had_hint":true`) == true
+}
