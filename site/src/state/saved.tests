@@ -1,3 +1,4 @@
+import random
 import test_tabs { BrowserTab, css }
 import ../helpers { across, carry_beach_upstairs, open, places, press_all, settle, spelling }
 
@@ -52,8 +53,7 @@ test "a floor keeps its best stars through a worse attempt" {
 
 test "a hint costs a star even after a reload, but not after starting over" {
   tab = open("/")
-  tab.click("Hint")
-  settle()
+  ask_for_hint(tab)
   tab.reload()
   settle()
   tab.click("BEACH")
@@ -64,6 +64,103 @@ test "a hint costs a star even after a reload, but not after starting over" {
   tab.click("BEACH")
   carry_beach_upstairs(tab)
   expect missed_stars(tab) == []
+}
+
+fn ask_for_hint(tab: BrowserTab) {
+  tab.click("Hint")
+  settle()
+}
+
+test "a hint still costs its star when Undo takes back Start over" {
+  (is_hint_first, reloads) = (each(true, false), each(false, true))
+  tab = open("/")
+  tab.click("BEACH")
+  if is_hint_first { ask_for_hint(tab) }
+  tab.click("Start over")
+  if not is_hint_first { ask_for_hint(tab) }
+  tab.click("Undo")
+  if reloads { tab.reload() }
+  expect spelling(tab) == "BEACH"
+  carry_beach_upstairs(tab)
+  expect missed_stars(tab) == ["No hints"] and stars_in_house(tab, 1) == 2
+}
+
+test "no star is lost for changes that are undone, or for a hint on another floor" {
+  tab = open("/?floor=2")
+  ask_for_hint(tab)
+  tab.click("Floor 2. Choose a job")
+  tab.click("Floor 1, BENCH, 0 stars")
+  settle()
+  press_all(tab, "2 u ctrl+z 3 a")
+  tab.click("Start over")
+  tab.click("Undo")
+  carry_beach_upstairs(tab)
+  expect missed_stars(tab) == [] and stars_in_house(tab, 1) == 3
+}
+
+type Act = slide | change | hint | undo | start_over | reload
+
+// What README.md says of a go at the first floor. A change is from BENCH to BUNCH, or back.
+data Go { moves: List<Act> = [], had_hint: Bool = false }
+
+fn Go.count(self, wanted: Act) -> Int { @moves.count(act => act == wanted) }
+
+fn Go.word(self) -> Str {
+  if @count(:change) % 2 == 0 { "BENCH" } else { "BUNCH" }
+}
+
+test "the journey and its stars agree with a plain model, whatever the player does" {
+  set_time_limit(120s)
+  tab = open("/")
+  var rng = random.new(each(1..=16)), go = Go {}, abandoned: Go? = none
+  for _ in 0..12 {
+    act = Act.all[rng.below(Act.all.size)]
+    match act {
+      :slide | :change => {
+        if act == :slide {
+          tab.press("right")
+        } else {
+          tab.click(if go.word() == "BENCH" { "BUNCH" } else { "BENCH" })
+        }
+
+        // The sixth slide meets a wall.
+        if act == :change or go.count(:slide) < 5 {
+          go.moves.push(act)
+          abandoned = none
+        }
+      }
+      :hint => {
+        if not tab.is_visible("Do it") { ask_for_hint(tab) }
+        go.had_hint = true
+      }
+      :undo => {
+        tab.press("ctrl+z")
+        if abandoned.take() is some(earlier) {
+          go = Go { ..earlier, had_hint: earlier.had_hint or go.had_hint }
+        } else {
+          _ = go.moves.pop()
+        }
+      }
+      :start_over => if not go.moves.is_empty() {
+        tab.click("Start over")
+        abandoned = replace(edit go, Go {})
+      }
+      :reload => {
+        tab.reload()
+        abandoned = none
+      }
+    }
+
+    expect spelling(tab) == go.word() and places(tab) == across(1 + go.count(:slide), 6)
+    expect tab.is_disabled("Undo") == (go.moves.is_empty() and abandoned is none)
+  }
+
+  if go.word() == "BUNCH" { press_all(tab, "2 e") }
+  tab.click("BEACH")
+  carry_beach_upstairs(tab)
+  missed = missed_stars(tab)
+  expect missed.has("At par") == (go.count(:change) > 0) and missed.has("No hints") == go.had_hint
+  expect stars_in_house(tab, 1) == 3 - missed.size
 }
 
 test "two tabs keep each other's progress" {
