@@ -62,3 +62,11 @@ pub fn Logbook.record(edit self, attempt: Attempt, stars: Int) {
   @attempts.push(attempt)
   if @attempts.size > most_attempts { _ = @attempts.remove(0) }
 }
+
+// A hint isn't a move, so it leaves the saved moves alone. They may be another tab's, and newer.
+pub fn Logbook.note_hint(edit self, job: Assignment) {
+  claim @attempt_at(job).had_hint and @attempt_at(job).moves == old @attempt_at(job).moves
+  claim every floor: Int { @stars_on(floor) >= old @stars_on(floor) }
+
+  @record(Attempt { ..@attempt_at(job), had_hint: true }, 0)
+}

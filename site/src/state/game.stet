@@ -79,7 +79,8 @@ pub fn say(remark: Remark) { @complaint = remark }
 
 pub fn note_hint() {
   @had_hint = true
-  moved_on()
+  forget_refusal()
+  saved.note_hint(schedule.current)
 }
 
 pub fn undo() {
@@ -106,9 +107,13 @@ pub fn start_over() {
 }
 
 fn moved_on() {
+  forget_refusal()
+  if @trip is some(current) { saved.record(schedule.current, current, @had_hint) }
+}
+
+fn forget_refusal() {
   @complaint = none
   @bump = none
-  if @trip is some(current) { saved.record(schedule.current, current, @had_hint) }
 }
 
 fn complain(move: Move, refusal: Refusal) {

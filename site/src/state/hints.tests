@@ -19,6 +19,13 @@ test "a hint names the next move and the next word, and moves nothing until it's
   expect tab.is_visible("Hint")
 }
 
+test "a hint takes the place of a complaint" {
+  tab = open("/")
+  press_all(tab, "left left")
+  expect tab.count(css(".bump")) == 1
+  expect hint(tab).starts_with("Zoe: Slide it right.") and tab.count(css(".bump")) == 0
+}
+
 test "a hint starts from wherever the player has got to" {
   tab = open("/")
   press_all(tab, "right right right right right 2 u")

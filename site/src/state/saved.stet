@@ -13,3 +13,5 @@ pub fn record(job: Assignment, trip: Journey, had_hint: Bool) {
   stars = logbook.stars_for(trip, had_hint).size
   @slot.change(it => it.record(attempt, stars))
 }
+
+pub fn note_hint(job: Assignment) { @slot.change(it => it.note_hint(job)) }

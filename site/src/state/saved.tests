@@ -173,6 +173,23 @@ test "two tabs keep each other's progress" {
   expect spelling(second) == "SLICK" and stars_in_house(second, 1) == 3
 }
 
+test "of two tabs on one job, the journey that moved last is kept, even if the other takes a hint" {
+  (first, second) = (open("/"), open("/"))
+  first.click("BUNCH")
+  second.click("BEECH")
+  second.press("right")
+  expect spelling(first) == "BUNCH" and spelling(open("/")) == "BEECH"
+  first.press("left")
+  expect places(open("/")) == across(0, 6)
+
+  second.click("BEACH")
+  ask_for_hint(first)
+  first.reload()
+  expect spelling(first) == "BEACH" and places(first) == across(2, 6)
+  carry_beach_upstairs(first)
+  expect missed_stars(first).has("No hints")
+}
+
 test "a saved game that's damaged or breaks the rules can't put the word anywhere illegal" {
   text = each(
     "nonsense",
