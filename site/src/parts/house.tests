@@ -67,3 +67,11 @@ test "an address that was shared when the game came out still opens its hallway"
   expect tab.count(css(".furniture")) == furniture
   expect tab.texts(css(".totals")) == ["0 changes · par {par}"]
 }
+
+test "an odd job that's resumed from the bare address has its own address again, to share" {
+  set_time_limit(120s)
+  tab = open("/?bulk=small&job=1")
+  tab.visit(each("/", "/?floor=13"))
+  expect spelling(tab) == "SWING"
+  expect spelling(open_tab(tab.address(), browser: "friend")) == "SWING"
+}

@@ -8,8 +8,16 @@ import ../rules/odd_jobs { Bulk }
 // An address that names no job goes back to the one that was open last time.
 var last_visit: Assignment = saved.book.attempts.last()?.job else :floor(1)
 
-pub live current =
-  Assignment.read(router.query("floor"), router.query("bulk"), router.query("job")) else @last_visit
+live named = Assignment.read(router.query("floor"), router.query("bulk"), router.query("job"))
+
+pub live current = @named else @last_visit
+
+// An odd job has to be in the address even when it was resumed, or a friend would get something else.
+task show_address {
+  restart on @named
+
+  if @named is none and @current is :odd_job(_, _) { router.replace(@current.address()) }
+}
 
 pub live next_floor: floors.Number? = if @current is :floor(number) {
   floors.Number.of(number + 1)
