@@ -1,5 +1,7 @@
 import random
+import ./floors
 import ./hallway { Ground, Plan }
+import ./odd_jobs { Bulk }
 import ./pose
 
 fn read(drawing: Str) -> (Hallway, Load) {
@@ -21,18 +23,19 @@ fn changes_to_deliver(hallway: Hallway, start: Load, moves: [Move]) -> Int {
 // The slow and obvious search, which tries every move with every word in every pose.
 fn fewest_changes(hallway: Hallway, start: Load, most_changes: Int) -> Int? {
   var seen = Set.of([start]), done = 0
+  carries = pose.carries(List.filled_by(start.word.size, at => at))
   for changes in 0..=most_changes {
+    first_new = done
     while done < seen.size {
       load = copy seen.key_at(done)
       if load.is_on_stairs(hallway) { return changes }
-      for carry in pose.carries([1, 2, 3]) {
-        seen.add(load.after(hallway, :carry(carry)) else continue)
-      }
+      for carry in carries { seen.add(load.after(hallway, :carry(carry)) else continue) }
 
       done += 1
     }
 
-    for load in seen.keys() {
+    if changes == most_changes { break }
+    for load in seen.keys()[first_new..] {
       for word in words.neighbors(load.word) {
         seen.add(load.after(hallway, :respell(word)) else continue)
       }
@@ -84,4 +87,16 @@ test "the solver agrees with the slow search on cluttered corners" {
 
   // The sample is only worth something if it has every kind of answer.
   expect answers.size == 4
+}
+
+test "every floor's par is the fewest changes that the slow search needs" {
+  set_time_limit(120s)
+  job = floors.get(floors.Number(each(1..=floors.count))).job() else panic("it can't be offered")
+  expect fewest_changes(job.hallway, job.start, job.par()) == job.par()
+}
+
+test "an odd job's par is the fewest changes that the slow search needs" {
+  set_time_limit(120s)
+  job = odd_jobs.make(each(Bulk.small, Bulk.heavy, Bulk.awkward), each(1..=10))
+  expect fewest_changes(job.hallway, job.start, job.par()) == job.par()
 }
