@@ -1,5 +1,5 @@
 import test_tabs { BrowserTab, css }
-import ../helpers { across, open, places, press_all, remark, settle }
+import ../helpers { across, carry_beach_upstairs, open, places, press_all, remark, settle }
 
 with test_tabs
 
@@ -43,6 +43,23 @@ test "a hint that arrives after the word has moved is dropped" {
   settle()
   expect tab.count(css(".hinted")) == 0
   expect hint(tab).starts_with("Zoe: Slide it right.")
+}
+
+test "a hint that's dropped costs no star" {
+  tab = open("/")
+  tab.click("Hint")
+  tab.press("right")
+  settle()
+  tab.click("BEACH")
+  carry_beach_upstairs(tab)
+  expect tab.count(css(".receipt .earned")) == 3
+}
+
+test "a hint says when it's Zoe's own end that has to swing" {
+  tab = open("/")
+  press_all(tab, "right right right right right 3 a [")
+  expect hint(tab)
+    == "Zoe: Swing my end counterclockwise around the A. The spelling is fine from here."
 }
 
 test "following the hints delivers a floor whose hinges have to move halfway, at par" {

@@ -12,7 +12,8 @@ live named = Assignment.read(router.query("floor"), router.query("bulk"), router
 
 pub live current = @named else @last_visit
 
-// An odd job has to be in the address even when it was resumed, or a friend would get something else.
+// An odd job has to be in the address even when it was resumed, or a friend would get something
+// else.
 task show_address {
   restart on @named
 
