@@ -145,3 +145,9 @@ test "a dotted track curves from an end of the word to its handle" {
   // The one clear swing lifts B from (1, 6) to (2, 5). An arc's flag of 1 means clockwise.
   expect tab.attribute(css(".track"), "d") == "M 60 360 A 60 60 0 0 1 120 300"
 }
+
+test "Alf is drawn at the first letter, and Zoe at the last" {
+  tab = open("/")
+  expect tab.attribute(css(".mover.first"), "transform")?.starts_with("translate(60 360) ") == true
+  expect tab.attribute(css(".mover.last"), "transform")?.starts_with("translate(300 360) ") == true
+}

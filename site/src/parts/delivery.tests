@@ -1,5 +1,7 @@
+import json
 import test_tabs { BrowserTab, css, wait }
 import ../helpers { across, carry_beach_upstairs, open, places, press_all, settle, spelling }
+import ../rules/logbook { Attempt, Logbook }
 
 with test_tabs
 
@@ -95,4 +97,33 @@ test "keys can't disturb a delivered word, and it can be carried again" {
   expect tab.texts(css(".totals")) == ["1 change · par 1 · 12 moves"]
   tab.click("Carry it again")
   expect spelling(tab) == "BENCH" and places(tab) == across(1, 6)
+}
+
+test "a second delivery's replay starts from its own beginning" {
+  tab = delivered_by_way_of(["BEACH"])
+  tab.type("Move", "7")
+  tab.click("Carry it again")
+  tab.click("BEACH")
+  carry_beach_upstairs(tab)
+  expect tab.is_visible("Pause") and tab.is_visible("Move 0 of 12")
+}
+
+test "the top floor leads on to an odd job, and an odd job to another of its bulk" {
+  set_time_limit(120s)
+  (job, onward, address) = each(
+    (Assignment.floor(12), "Take an odd job", "/?bulk=awkward&job="),
+    (Assignment.odd_job(:small, 1), "Another job", "/?bulk=small&job="),
+  )
+  moves = job.job()?.solution else panic("it can't be offered")
+  tab = open("/")
+  tab.store(:local, "carry-the-word-ladder", json.encode(Logbook {
+    attempts: [Attempt { job, moves }],
+  }))
+
+  tab.reload()
+  settle()
+  expect tab.count(css(".receipt .earned")) == 3
+  tab.click(onward)
+  settle()
+  expect tab.address().starts_with(address) and not tab.is_visible("Delivered")
 }

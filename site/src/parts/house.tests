@@ -40,6 +40,20 @@ test "an address that names no job opens the first floor" {
   expect spelling(tab) == "BENCH"
 }
 
+test "each bulk's button takes a job of that bulk, and a new one every time" {
+  set_time_limit(120s)
+  (label, bulk, letters) =
+    each(("Small", "small", 5), ("Heavy", "heavy", 7), ("Awkward", "awkward", 6))
+  tab = open("/")
+  var addresses = Set<Text>()
+  for _ in 0..2 {
+    tab.click(css(".masthead button[aria-haspopup]"))
+    tab.click("{label} job")
+    expect spelling(tab).size == letters and tab.address().starts_with("/?bulk={bulk}&job=")
+    expect addresses.add(tab.address())
+  }
+}
+
 test "an odd job's address gives a friend the same hallway" {
   set_time_limit(120s)
   tab = open("/")

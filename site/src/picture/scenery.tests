@@ -20,3 +20,12 @@ test "the stairs are marked UP at the end that's away from the floor" {
   (floor, top) = each((1, (8, 0)), (3, (8, 5)), (7, (0, 1)))
   expect place_of(open("/?floor={floor}"), css(".up")) == top
 }
+
+test "the stairs are drawn on the squares that deliver the word, from the bottom up" {
+  tab = open("/?floor=7")
+  expect tab.count(css(".stair")) == 5
+  for nth in 0..5 {
+    stair = css(".stair:nth-child({nth + 1} of .stair)")
+    expect tab.attribute(stair, "transform") == "translate({(4 - nth) * 60} 60) rotate(180)"
+  }
+}

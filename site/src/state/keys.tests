@@ -1,0 +1,29 @@
+import test_tabs { css }
+import ../helpers { across, open, places, press_all, spelling }
+
+with test_tabs
+
+test "each of the four swing keys turns its own end its own way" {
+  (key, back, at, landing) = each(("[", "]", 0, (8, 8)), (",", ".", 4, (8, 4)))
+  tab = open("/")
+  press_all(tab, "right right right right right 3 a {key}")
+  expect places(tab)[at] == landing
+  tab.press(back)
+  expect places(tab) == across(6, 6)
+}
+
+test "the numbers reach every letter of the longest word" {
+  tab = open("/?floor=5")
+  for at, letter in "BEDDING".bytes {
+    tab.press("{at + 1}")
+    expect tab.texts(css(".letter:nth-of-type({at + 1}):has(.picked)")) == ["{Char(letter)}"]
+  }
+}
+
+test "the browser's own shortcuts don't change a letter" {
+  tab = open("/")
+  press_all(tab, "3 ctrl+a alt+a meta+a")
+  expect spelling(tab) == "BENCH"
+  tab.press("a")
+  expect spelling(tab) == "BEACH"
+}
