@@ -112,3 +112,14 @@ test "an undone slide is played backward" {
   wait(100ms)
   expect place_of(tab, css(".letter:first-of-type")) == (1, 6)
 }
+
+test "for someone who wants less motion, moves are made at once and the replay waits" {
+  set_time_limit(120s)
+  tab = open("/")
+  tab.set_reduced_motion(true)
+  tab.press("right")
+  expect place_of(tab, css(".letter:first-of-type")) == (2, 6)
+  press_all(tab, "right right right right 3 a , [ up up up up")
+  wait(2s)
+  expect tab.is_visible("Play") and tab.is_visible("Move 0 of 12")
+}
