@@ -34,36 +34,72 @@ The brief left these open, so they're choices that the owner may want to look at
   and keeps only words that join a long ladder, so many real words aren't in it.
 - Par is the fewest spelling changes that will do. There's a star for delivering, one for par, and
   one for using no hints. Changes that are undone don't count, and starting over forgets the hints.
-- The browser keeps each floor's best stars and the twenty latest journeys. If two tabs play the
-  same job, it keeps the journey that moved last.
+  Taking Start over back with Undo remembers them again.
+- The browser keeps each floor's best stars and the twenty latest journeys, and opening a job begins
+  one. If two tabs play the same job, it keeps the journey that moved last. A hint in either tab
+  marks that journey as hinted.
+- An address that names no job reopens the latest one. If that's an odd job, the address changes to
+  the job's own.
+- An address always gives the same hallway. It holds only a bulk and a number, so that depends on
+  the words and their order, the generator, the rules and how the solver breaks ties. To change any
+  of those, give the new hallways addresses of their own.
 
 ## What's proved
 
-- **The word bends only at a vowel.** In every position of a journey, the word is a built-in one,
-  each letter is beside the next, and each consonant is in line with its neighbors. No letter rests
-  on a wall, on furniture or on another letter.
+- **The word bends only at a vowel,** which is A, E, I, O or U. In every position of a journey, the
+  word is a built-in one, each letter is beside the next, and each consonant is in line with its
+  neighbors. No letter rests on a wall, on furniture or on another letter.
 - **A bent vowel can't be replaced by a consonant,** and any other one-letter change to a built-in
   word is allowed.
-- **Every spelling change alters exactly one letter,** and moves none. Sliding and swinging alter
-  none. The list of words runs from the starting word to the present one, a letter at a time.
+- **Every spelling change alters exactly one letter,** gives the word that was asked for, and moves
+  no letter. Sliding and swinging alter none. The list of words runs from the starting word to the
+  present one, a letter at a time, and each word in it marks the move that made it.
+- **A slide moves every letter one square its way, and keeps the word's shape.**
+- **A swing turns one end a quarter turn, and changes only the bend at its own hinge.**
+- **A slide, or a swing at a hinge, is allowed just when its way is clear.** That's when the letters
+  fit where they land, and no square in any swung letter's arc is a wall. Which squares make up an
+  arc is only tested.
+- **Every move can be reversed** by one move. So short of delivery, the word can always be taken
+  back to the start, from which the hallway has been solved. That a hint finds such a way is only
+  tested.
 - **A hallway is offered only if the game has solved it, and the starting word alone can't pass.**
   The page can only play a `Job`. Every Job holds a solution that the rules accept, and no series of
   slides and swings, however long, delivers its starting word. The solver and the generator aren't
   trusted for this: each hallway is checked when it's opened, by replaying the solution and by a
   search that's proved to miss no position.
-- Recording an attempt never lowers a floor's stars.
+- **A word is delivered just when every letter is on the stairs,** and no move comes after that.
+- **A saved journey resumes as far as the rules allow,** and no further.
+- **The stars** are one for delivering, one for delivering within par, and one for delivering with
+  no hint. Working out par, and remembering whether there was a hint, are only tested.
+- **The logbook** never lowers a floor's stars, or gives a floor another job's. Recording a journey
+  drops no other job's but the oldest, to keep to twenty, and a hint leaves the saved moves alone.
+  That the page records the right journey under the right job is only tested.
 
-The proofs are about calls that return, and don't rule out a panic.
+The proofs are about calls that return, and don't rule out a panic. They stop at the edge of rules/,
+and say nothing of what the page draws or stores.
+
+## What's checked as it runs
+
+- Each hallway, when it's opened, as above. One that fails isn't offered.
+- Each move of a hint's route, when the route is found. So a hint is always a move that the rules
+  allow. If the solver found no route, or a bad one, asking for the hint would panic.
 
 ## What's only tested
 
-- Where a slide or a swing puts the letters, that a clear one is allowed, and which walls stop a
-  swing. The arcs are compared with finely traced circles.
+- Which squares a letter's middle crosses in a swing. Every arc that a word can make is compared
+  with a finely traced circle.
 - That all twelve floors pass the check, and that the generator finds a hallway.
-- That par is the fewest changes. The solver is compared with a slow, plain search on 200 small
-  hallways.
-- That hints lead to the stairs, and which stars a delivery earns.
-- Everything on the screen: the drawing, dragging, keys, the replay, saving and the phone layouts.
+- That par is the fewest changes. The solver is compared with a slow, plain search on every floor,
+  30 odd jobs and 200 small hallways.
+- That addresses and saved games keep their meaning. Tests hold the word list, the floors, the
+  hallways behind some 120 addresses and a saved game as they were when the game came out. An edit
+  that changed only other addresses would get past them.
+- That hints lead to the stairs, and that one costs its star through Start over, Undo and a reload.
+  The page is compared with a plain model of those.
+- That the drawing keeps to the rules. In each floor's solution, every letter is drawn over just the
+  squares that the rules look at, and the replay draws the same.
+- The rest of what's on the screen: dragging, keys, the list of words on offer, changing jobs,
+  saving, two tabs at once and the phone layouts.
 
 ## The code
 
