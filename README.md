@@ -36,13 +36,13 @@ The brief left these open, so they're choices that the owner may want to look at
   one for using no hints. Changes that are undone don't count, and starting over forgets the hints.
   Taking Start over back with Undo remembers them again.
 - The browser keeps each floor's best stars and the twenty latest journeys, and opening a job begins
-  one. If two tabs play the same job, it keeps the journey that moved last. A hint in either tab
-  marks that journey as hinted.
+  one. If two tabs play the same job, it keeps the journey that moved last. A hint isn't a move,
+  and doesn't change which that is.
 - An address that names no job reopens the latest one. If that's an odd job, the address changes to
   the job's own.
-- An address always gives the same hallway. It holds only a bulk and a number, so that depends on
-  the words and their order, the generator, the rules and how the solver breaks ties. To change any
-  of those, give the new hallways addresses of their own.
+- An odd job's address always gives the same hallway. It holds only a bulk and a number, so that
+  depends on the words and their order, the generator, the rules and how the solver breaks ties. To
+  change any of those, give the new hallways addresses of their own.
 
 ## What's proved
 
