@@ -1,6 +1,9 @@
+import json
 import random
-import test_tabs { BrowserTab, css }
+import test_tabs { BrowserTab, css, open_blank_tab }
 import ../helpers { across, carry_beach_upstairs, open, places, press_all, settle, spelling }
+import ../rules/assignment { Serial }
+import ../rules/logbook { Attempt, Logbook }
 
 with test_tabs
 
@@ -33,6 +36,35 @@ test "each floor keeps its own journey, and the bare address opens the latest" {
   tab.click("CLICK")
   tab.visit("/")
   expect spelling(tab) == "CLICK"
+  tab.visit("/?floor=1")
+  expect spelling(tab) == "BUNCH"
+}
+
+// Saves this journey, and then a move in each of nineteen odd jobs.
+fn open_after_nineteen_more(oldest: Attempt) -> BrowserTab {
+  later = List.filled_by(19, i => Attempt {
+    job: :odd_job(:small, Serial(100 + i)),
+    moves: [:carry(:slide(:up))],
+  })
+
+  tab = open_blank_tab()
+  tab.store(:local, "carry-the-word-ladder", json.encode(Logbook { attempts: [oldest] + later }))
+  tab
+}
+
+test "looking at a job doesn't cost another its journey" {
+  tab = open_after_nineteen_more(Attempt { job: :odd_job(:small, 1), moves: [:respell("STING")] })
+  tab.visit("/?bulk=small&job=2")
+  settle()
+  tab.visit("/?bulk=small&job=1")
+  expect spelling(tab) == "STING"
+}
+
+test "playing odd jobs doesn't cost a floor its journey" {
+  tab = open_after_nineteen_more(Attempt { job: :floor(1), moves: [:respell("BUNCH")] })
+  tab.visit("/?bulk=small&job=1")
+  settle()
+  tab.click("STING")
   tab.visit("/?floor=1")
   expect spelling(tab) == "BUNCH"
 }
