@@ -51,6 +51,18 @@ pub fn Logbook.record(edit self, attempt: Attempt, stars: Int) {
     attempt.job == :floor(floor) or @stars_on(floor) == old @stars_on(floor)
   }
 
+  // No other job can cost a floor its journey.
+  claim every floor: floors.Number {
+    attempt.job == :floor(floor) or @attempt_at(:floor(floor)) == old @attempt_at(:floor(floor))
+  }
+
+  // A job that has only been looked at costs no other its journey.
+  claim if attempt.moves.is_empty() and not attempt.had_hint {
+    every job: Assignment {
+      job == attempt.job or @attempt_at(job) == old @attempt_at(job)
+    }
+  }
+
   // The attempt is the one that its job will resume, and no other job's is lost but the oldest, to
   // keep to twenty.
   claim @attempt_at(attempt.job) == attempt
