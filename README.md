@@ -35,8 +35,9 @@ The brief left these open, so they're choices that the owner may want to look at
 - Par is the fewest spelling changes that will do. There's a star for delivering, one for par, and
   one for using no hints. Changes that are undone don't count, and starting over forgets the hints.
   Taking Start over back with Undo remembers them again.
-- The browser keeps each floor's best stars and the twenty latest journeys, and opening a job begins
-  one. If two tabs play the same job, it keeps the journey that moved last. A hint isn't a move,
+- The browser keeps each floor's best stars and its journey, and the journeys of the twenty latest
+  odd jobs. A job that has had no move or hint takes no room.
+- If two tabs play the same job, the browser keeps the journey that moved last. A hint isn't a move,
   and doesn't change which that is.
 - An address that names no job reopens the latest one. If that's an odd job, the address changes to
   the job's own.
@@ -71,8 +72,9 @@ The brief left these open, so they're choices that the owner may want to look at
 - **A saved journey resumes as far as the rules allow,** and no further.
 - **The stars** are one for delivering, one for delivering within par, and one for delivering with
   no hint. Working out par, and remembering whether there was a hint, are only tested.
-- **The logbook** never lowers a floor's stars, or gives a floor another job's. Recording a journey
-  drops no other job's but the oldest, to keep to twenty, and a hint leaves the saved moves alone.
+- **The logbook** never lowers a floor's stars, or gives a floor another job's. No job costs a floor
+  its journey, and looking at a job costs no journey at all. Only the oldest odd job's is ever
+  dropped, to make room among twenty. A hint leaves the saved moves alone.
   That the page records the right journey under the right job is only tested.
 
 The proofs are about calls that return, and don't rule out a panic. They stop at the edge of rules/,

@@ -1,12 +1,12 @@
-// What's kept between visits: the stars for each floor, and the latest journeys.
+// What's kept between visits: each floor's stars and journey, and the latest odd jobs' journeys.
 import json { Json }
 import ./assignment { Assignment }
 import ./floors
 import ./journey { Journey }
 import ./load { Move }
 
-// That's enough for every floor and a few odd jobs.
-const most_attempts = 20
+// Odd jobs never run out, but the browser's storage does.
+const most_odd_jobs = 20
 
 pub table Star | reason: Str {
   delivered    | "Delivered"
@@ -31,15 +31,26 @@ pub fn stars_for(trip: Journey, had_hint: Bool) -> List<Star> {
 // The moves are only trusted once Journey.resume has made them again.
 pub data Attempt { job: Assignment, moves: List<Move> = [], had_hint: Bool = false }
 
-// `best` has the most stars earned on each floor. The latest attempt is the last.
-pub data Logbook { best: Map<Int, Int> = Map(), attempts: List<Attempt> = [] }
+// `best` has the most stars earned on each floor, and `attempts` runs from the oldest to the
+// newest. `latest` is the job that was last opened or played, which may have no attempt.
+pub data Logbook {
+  best: Map<Int, Int> = Map(),
+  attempts: List<Attempt> = [],
+  latest: Assignment? = none,
+}
+
 pub Logbook is Json
 
 pub fn Logbook.stars_on(self, floor: Int) -> Int { @best.get(floor) else 0 }
 
+pub fn Logbook.has(self, job: Assignment) -> Bool { @attempts.any(attempt => attempt.job == job) }
+
 pub fn Logbook.attempt_at(self, job: Assignment) -> Attempt {
   @attempts.first_where(attempt => attempt.job == job) else Attempt { job }
 }
+
+// A logbook from the first edition has no `latest`.
+pub fn Logbook.latest_job(self) -> Assignment? { @latest else try @attempts.last()?.job }
 
 pub fn Logbook.record(edit self, attempt: Attempt, stars: Int) {
   // Playing again never costs a star that has been earned.
@@ -63,16 +74,45 @@ pub fn Logbook.record(edit self, attempt: Attempt, stars: Int) {
     }
   }
 
-  // The attempt is the one that its job will resume, and no other job's is lost but the oldest, to
-  // keep to twenty.
-  claim @attempt_at(attempt.job) == attempt
-  spec others = (old @attempts).filter(other => other.job != attempt.job)
-  claim @attempts == others[if others.size < 20 { 0 } else { 1 }..] + [attempt]
+  // The attempt is the one that its job will resume. No other job's is lost but the oldest odd
+  // job's, and that only to make room among twenty.
+  claim @attempt_at(attempt.job) == attempt and @latest_job() == attempt.job
+  spec odd_jobs = (old @attempts).filter(other => other.job is :odd_job(_, _))
+  claim every job: Assignment {
+    job == attempt.job
+      or @attempt_at(job) == old @attempt_at(job)
+      or (odd_jobs.size >= 20 and job == odd_jobs[0].job and not old @has(attempt.job))
+  }
+
+  claim @attempts.count(other => other.job is :odd_job(_, _)) <= max(odd_jobs.size, 20)
 
   if attempt.job is :floor(floor) { @best[floor] = max(stars, @stars_on(floor)) }
-  @attempts.retain(other => other.job != attempt.job)
+  @latest = attempt.job
+  if not @has(attempt.job) {
+    if attempt.moves.is_empty() and not attempt.had_hint { return }
+    if attempt.job is :odd_job(_, _) { @make_room_for_odd_job() }
+  }
+
+  @forget(attempt.job)
   @attempts.push(attempt)
-  if @attempts.size > most_attempts { _ = @attempts.remove(0) }
+}
+
+fn Logbook.make_room_for_odd_job(edit self) {
+  odd_jobs = @odd_jobs()
+  if odd_jobs.size >= most_odd_jobs { @forget(odd_jobs[0].job) }
+}
+
+fn Logbook.odd_jobs(self) -> List<Attempt> {
+  @attempts.filter(attempt => attempt.job is :odd_job(_, _))
+}
+
+fn Logbook.forget(edit self, job: Assignment) {
+  claim not @has(job)
+  claim every other: Assignment { other == job or @attempt_at(other) == old @attempt_at(other) }
+  claim @odd_jobs().size <= old @odd_jobs().size
+  claim if job is :odd_job(_, _) and old @has(job) { @odd_jobs().size < old @odd_jobs().size }
+
+  @attempts.retain(attempt => attempt.job != job)
 }
 
 // A hint isn't a move, so it leaves the saved moves alone. They may be another tab's, and newer.

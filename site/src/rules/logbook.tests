@@ -1,12 +1,32 @@
-test "only the latest twenty attempts are kept, and one for each job" {
+fn played(job: Assignment) -> Attempt { Attempt { job, moves: [:carry(:slide(:up))] } }
+
+fn small_job(serial: Int) -> Assignment { :odd_job(:small, assignment.Serial(serial)) }
+
+test "every floor's attempt is kept, and the latest twenty odd jobs', one for each job" {
   var book = Logbook {}
   book.record(Attempt { job: :floor(1), moves: [:respell("BEACH")] }, 3)
   for serial in 1..=25 {
-    book.record(Attempt { job: :odd_job(:small, assignment.Serial(serial)) }, 1)
-    book.record(Attempt { job: :floor(2), had_hint: serial == 25 }, 0)
+    book.record(played(small_job(serial)), 1)
+    book.record(Attempt { ..played(:floor(2)), had_hint: serial == 25 }, 0)
   }
 
-  expect book.attempts.size == 20 and book.attempts[0].job == :odd_job(:small, 7)
+  expect book.attempts.map(attempt => attempt.job)
+    == [Assignment.floor(1)] + List.filled_by(20, i => small_job(6 + i)) + [Assignment.floor(2)]
   expect book.attempt_at(:floor(2)).had_hint
-  expect book.attempt_at(:floor(1)).moves.is_empty() and book.stars_on(1) == 3
+  expect book.attempt_at(:floor(1)).moves == [:respell("BEACH")] and book.stars_on(1) == 3
+}
+
+test "coming back to an odd job makes it the last to be forgotten" {
+  var book = Logbook {}
+  for serial in 1..=20 { book.record(played(small_job(serial)), 0) }
+  book.record(played(small_job(1)), 0)
+  book.record(played(small_job(21)), 0)
+  expect book.has(small_job(1)) and not book.has(small_job(2)) and book.attempts.size == 20
+}
+
+test "a job that's only looked at is the latest, and takes no room" {
+  var book = Logbook {}
+  book.record(played(:floor(1)), 0)
+  book.record(Attempt { job: small_job(1) }, 0)
+  expect book.latest_job() == small_job(1) and book.attempts == [played(:floor(1))]
 }

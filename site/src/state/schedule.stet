@@ -6,7 +6,7 @@ import ../rules/floors
 import ../rules/odd_jobs { Bulk }
 
 // An address that names no job goes back to the one that was open last time.
-var last_visit: Assignment = saved.book.attempts.last()?.job else :floor(1)
+var last_visit: Assignment = saved.book.latest_job() else :floor(1)
 
 live named = Assignment.read(router.query("floor"), router.query("bulk"), router.query("job"))
 
