@@ -222,6 +222,36 @@ test "of two tabs on one job, the journey that moved last is kept, even if the o
   expect missed_stars(first).has("No hints")
 }
 
+test "a key in a tab that was left open doesn't wipe out the journey made in another" {
+  left_open = open("/")
+  left_open.press("right")
+  left_open.click("Start over")
+  press_all(open("/"), "3 a right right right")
+  left_open.press(each("left", "ctrl+z"))
+  tab = open("/")
+  expect spelling(tab) == "BEACH" and places(tab) == across(3, 6)
+}
+
+test "a hint in one tab costs its star in another" {
+  (first, second) = (open("/"), open("/"))
+  ask_for_hint(second)
+  first.click("BEACH")
+  carry_beach_upstairs(first)
+  expect missed_stars(first) == ["No hints"] and stars_in_house(first, 1) == 2
+}
+
+test "a tab that slept through another's moves can't save over them" {
+  tab = open("/")
+  tab.press("right")
+  newer = Logbook { attempts: [Attempt { job: :floor(1), moves: [:respell("BUNCH")] }] }
+  tab.store(:local, "carry-the-word-ladder", json.encode(newer), is_heard: false)
+  tab.click(each("Slide right", "BEACH", "Undo", "Start over", "Hint"))
+  expect spelling(tab) == "BUNCH" and places(tab) == across(1, 6)
+  expect tab.count(css(".hinted")) == 0
+  tab.reload()
+  expect spelling(tab) == "BUNCH" and places(tab) == across(1, 6)
+}
+
 test "a saved game that's damaged or breaks the rules can't put the word anywhere illegal" {
   text = each(
     "nonsense",
