@@ -141,12 +141,12 @@ fn Go.word(self) -> Str {
   if @count(:change) % 2 == 0 { "BENCH" } else { "BUNCH" }
 }
 
-test "the journey and its stars agree with a plain model, whatever the player does" {
-  set_time_limit(120s)
-  tab = open("/")
-  var rng = random.new(each(1..=16)), go = Go {}, abandoned: Go? = none
+// There's one go, however many tabs it's played in. Only the tab that started over can undo that.
+fn play_against_model(tabs: [BrowserTab], seed: Int) {
+  var rng = random.new(seed), go = Go {}, abandoned: Go? = none, abandoned_in = tabs[0]
   for _ in 0..12 {
     act = Act.all[rng.below(Act.all.size)]
+    tab = tabs[if tabs.size == 1 { 0 } else { rng.below(tabs.size) }]
     match act {
       :slide | :change => {
         if act == :slide {
@@ -167,7 +167,7 @@ test "the journey and its stars agree with a plain model, whatever the player do
       }
       :undo => {
         tab.press("ctrl+z")
-        if abandoned.take() is some(earlier) {
+        if tab == abandoned_in and abandoned.take() is some(earlier) {
           go = Go { ..earlier, had_hint: earlier.had_hint or go.had_hint }
         } else {
           _ = go.moves.pop()
@@ -176,23 +176,38 @@ test "the journey and its stars agree with a plain model, whatever the player do
       :start_over => if not go.moves.is_empty() {
         tab.click("Start over")
         abandoned = replace(edit go, Go {})
+        abandoned_in = tab
       }
       :reload => {
         tab.reload()
-        abandoned = none
+        if tab == abandoned_in { abandoned = none }
       }
     }
 
-    expect spelling(tab) == go.word() and places(tab) == across(1 + go.count(:slide), 6)
-    expect tab.is_disabled("Undo") == (go.moves.is_empty() and abandoned is none)
+    for shown in tabs {
+      expect spelling(shown) == go.word() and places(shown) == across(1 + go.count(:slide), 6)
+      can_bring_back = abandoned is not none and shown == abandoned_in
+      expect shown.is_disabled("Undo") == (go.moves.is_empty() and not can_bring_back)
+    }
   }
 
+  tab = tabs[0]
   if go.word() == "BUNCH" { press_all(tab, "2 e") }
   tab.click("BEACH")
   carry_beach_upstairs(tab)
   missed = missed_stars(tab)
   expect missed.has("At par") == (go.count(:change) > 0) and missed.has("No hints") == go.had_hint
   expect stars_in_house(tab, 1) == 3 - missed.size
+}
+
+test "the journey and its stars agree with a plain model, whatever the player does" {
+  set_time_limit(120s)
+  play_against_model([open("/")], each(1..=16))
+}
+
+test "they agree with it too when the player goes back and forth between two tabs" {
+  set_time_limit(120s)
+  play_against_model([open("/"), open("/")], each(1..=8))
 }
 
 test "two tabs keep each other's progress" {
