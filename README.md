@@ -37,8 +37,8 @@ The brief left these open, so they're choices that the owner may want to look at
   Taking Start over back with Undo remembers them again.
 - The browser keeps each floor's best stars and its journey, and the journeys of the twenty latest
   odd jobs. A job that has had no move or hint takes no room.
-- If two tabs play the same job, the browser keeps the journey that moved last. A hint isn't a move,
-  and doesn't change which that is.
+- Tabs that have the same job open share one journey, and its hints. A tab that slept through
+  another's moves catches up with them in place of making its own.
 - An address that names no job reopens the latest one. If that's an odd job, the address changes to
   the job's own.
 - An odd job's address always gives the same hallway. It holds only a bulk and a number, so that
@@ -74,8 +74,8 @@ The brief left these open, so they're choices that the owner may want to look at
   no hint. Working out par, and remembering whether there was a hint, are only tested.
 - **The logbook** never lowers a floor's stars, or gives a floor another job's. No job costs a floor
   its journey, and looking at a job costs no journey at all. Only the oldest odd job's is ever
-  dropped, to make room among twenty. A hint leaves the saved moves alone.
-  That the page records the right journey under the right job is only tested.
+  dropped, to make room among twenty. A journey is never replaced by a tab that hasn't seen it. That
+  the page records the right journey under the right job, and knows what it has seen, is only tested.
 
 The proofs are about calls that return, and don't rule out a panic. They stop at the edge of rules/,
 and say nothing of what the page draws or stores.

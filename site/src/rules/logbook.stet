@@ -52,10 +52,18 @@ pub fn Logbook.attempt_at(self, job: Assignment) -> Attempt {
 // A logbook from the first edition has no `latest`.
 pub fn Logbook.latest_job(self) -> Assignment? { @latest else try @attempts.last()?.job }
 
-pub fn Logbook.record(edit self, attempt: Attempt, stars: Int) {
+// `seen` is the job's attempt as the caller last knew it. Returns false if another tab has saved a
+// different one since.
+pub fn Logbook.record(edit self, attempt: Attempt, stars: Int, seen: Attempt) -> Bool {
+  // A journey is never replaced by a tab that hasn't seen it.
+  claim result == (not old @has(attempt.job) or old @attempt_at(attempt.job) == seen)
+  claim result or identical(self, old self)
+
   // Playing again never costs a star that has been earned.
   claim every floor: Int { @stars_on(floor) >= old @stars_on(floor) }
-  claim if attempt.job is :floor(floor) { @stars_on(floor) == max(stars, old @stars_on(floor)) }
+  claim if result and attempt.job is :floor(floor) {
+    @stars_on(floor) == max(stars, old @stars_on(floor))
+  }
 
   // Playing one job earns no star on another.
   claim every floor: floors.Number {
@@ -76,7 +84,10 @@ pub fn Logbook.record(edit self, attempt: Attempt, stars: Int) {
 
   // The attempt is the one that its job will resume. No other job's is lost but the oldest odd
   // job's, and that only to make room among twenty.
-  claim @attempt_at(attempt.job) == attempt and @latest_job() == attempt.job
+  claim if result {
+    @attempt_at(attempt.job) == attempt and @latest_job() == attempt.job
+  }
+
   spec odd_jobs = (old @attempts).filter(other => other.job is :odd_job(_, _))
   claim every job: Assignment {
     job == attempt.job
@@ -86,15 +97,17 @@ pub fn Logbook.record(edit self, attempt: Attempt, stars: Int) {
 
   claim @attempts.count(other => other.job is :odd_job(_, _)) <= max(odd_jobs.size, 20)
 
+  if @has(attempt.job) and @attempt_at(attempt.job) != seen { return false }
   if attempt.job is :floor(floor) { @best[floor] = max(stars, @stars_on(floor)) }
   @latest = attempt.job
   if not @has(attempt.job) {
-    if attempt.moves.is_empty() and not attempt.had_hint { return }
+    if attempt.moves.is_empty() and not attempt.had_hint { return true }
     if attempt.job is :odd_job(_, _) { @make_room_for_odd_job() }
   }
 
   @forget(attempt.job)
   @attempts.push(attempt)
+  true
 }
 
 fn Logbook.make_room_for_odd_job(edit self) {
@@ -113,12 +126,4 @@ fn Logbook.forget(edit self, job: Assignment) {
   claim if job is :odd_job(_, _) and old @has(job) { @odd_jobs().size < old @odd_jobs().size }
 
   @attempts.retain(attempt => attempt.job != job)
-}
-
-// A hint isn't a move, so it leaves the saved moves alone. They may be another tab's, and newer.
-pub fn Logbook.note_hint(edit self, job: Assignment) {
-  claim @attempt_at(job).had_hint and @attempt_at(job).moves == old @attempt_at(job).moves
-  claim every floor: Int { @stars_on(floor) >= old @stars_on(floor) }
-
-  @record(Attempt { ..@attempt_at(job), had_hint: true }, 0)
 }

@@ -2,12 +2,18 @@ fn played(job: Assignment) -> Attempt { Attempt { job, moves: [:carry(:slide(:up
 
 fn small_job(serial: Int) -> Assignment { :odd_job(:small, assignment.Serial(serial)) }
 
+// Records an attempt from a tab that's up to date.
+fn Logbook.play(edit self, attempt: Attempt, stars: Int) {
+  seen = @attempt_at(attempt.job)
+  expect @record(attempt, stars, seen)
+}
+
 test "every floor's attempt is kept, and the latest twenty odd jobs', one for each job" {
   var book = Logbook {}
-  book.record(Attempt { job: :floor(1), moves: [:respell("BEACH")] }, 3)
+  book.play(Attempt { job: :floor(1), moves: [:respell("BEACH")] }, 3)
   for serial in 1..=25 {
-    book.record(played(small_job(serial)), 1)
-    book.record(Attempt { ..played(:floor(2)), had_hint: serial == 25 }, 0)
+    book.play(played(small_job(serial)), 1)
+    book.play(Attempt { ..played(:floor(2)), had_hint: serial == 25 }, 0)
   }
 
   expect book.attempts.map(attempt => attempt.job)
@@ -18,15 +24,15 @@ test "every floor's attempt is kept, and the latest twenty odd jobs', one for ea
 
 test "coming back to an odd job makes it the last to be forgotten" {
   var book = Logbook {}
-  for serial in 1..=20 { book.record(played(small_job(serial)), 0) }
-  book.record(played(small_job(1)), 0)
-  book.record(played(small_job(21)), 0)
+  for serial in 1..=20 { book.play(played(small_job(serial)), 0) }
+  book.play(played(small_job(1)), 0)
+  book.play(played(small_job(21)), 0)
   expect book.has(small_job(1)) and not book.has(small_job(2)) and book.attempts.size == 20
 }
 
 test "a job that's only looked at is the latest, and takes no room" {
   var book = Logbook {}
-  book.record(played(:floor(1)), 0)
-  book.record(Attempt { job: small_job(1) }, 0)
+  book.play(played(:floor(1)), 0)
+  book.play(Attempt { job: small_job(1) }, 0)
   expect book.latest_job() == small_job(1) and book.attempts == [played(:floor(1))]
 }

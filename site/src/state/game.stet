@@ -3,6 +3,7 @@ import worker
 import ../rules/grid { Square, Turn }
 import ../rules/journey { Journey }
 import ../rules/load { Move, Refusal }
+import ../rules/logbook { Attempt }
 import ../rules/pose { End, Swing }
 import ../rules/words
 import ./remarks { Remark }
@@ -27,6 +28,9 @@ pub var had_hint = false
 // What Start over threw away, and whether it had a hint. Undo brings it back until the next move.
 var abandoned: (Journey, Bool)? = none
 
+// The journey's saved attempt, as this tab last read or wrote it.
+var seen = Attempt { job: schedule.current }
+
 pub live can_undo = @trip?.moves.is_empty() == false or @abandoned is not none
 
 task open_job {
@@ -40,11 +44,17 @@ task open_job {
 
   wanted = schedule.current
   job = await worker.run(() => wanted.job()) else wanted.job()
-  earlier = saved.book.attempt_at(wanted)
-  @trip = job.map(found => Journey.resume(found, earlier.moves))
-  @had_hint = earlier.had_hint
+  @seen = saved.book.attempt_at(wanted)
+  @trip = job.map(found => Journey.resume(found, @seen.moves))
+  @had_hint = @seen.had_hint
   @is_measuring = false
   moved_on()
+}
+
+task follow_other_tabs {
+  restart on saved.book
+
+  catch_up()
 }
 
 // Makes a move, or has a mover say why it can't be made.
@@ -77,10 +87,11 @@ pub fn swing_at_picked(end: End, turn: Turn) {
 
 pub fn say(remark: Remark) { @complaint = remark }
 
-pub fn note_hint() {
+// Returns false if the hint is out of date, because another tab has played on.
+pub fn note_hint() -> Bool {
   @had_hint = true
   forget_refusal()
-  saved.note_hint(schedule.current)
+  save()
 }
 
 pub fn undo() {
@@ -108,7 +119,33 @@ pub fn start_over() {
 
 fn moved_on() {
   forget_refusal()
-  if @trip is some(current) { saved.record(schedule.current, current, @had_hint) }
+  _ = save()
+}
+
+// A tab that was asleep may not have heard of another's moves. Then it takes those in place of its
+// own, and returns false.
+fn save() -> Bool {
+  current = @trip else return false
+  @seen = saved.record(@seen, current, @had_hint) else {
+    catch_up()
+    return false
+  }
+
+  true
+}
+
+// Takes on whatever another tab has done with this job.
+fn catch_up() {
+  current = @trip else return
+  newest = saved.book.attempt_at(@seen.job)
+  if newest == @seen or not saved.book.has(@seen.job) { return }
+  @seen = newest
+  @had_hint = newest.had_hint
+  if newest.moves == current.moves { return }
+  @trip = Journey.resume(current.job, newest.moves)
+  @abandoned = none
+  stage.clear()
+  forget_refusal()
 }
 
 fn forget_refusal() {

@@ -37,8 +37,7 @@ pub action ask() {
 
   // The player may have moved on while the solver was thinking.
   if game.trip != trip { return }
-  @asked_about = load
-  game.note_hint()
+  if game.note_hint() { @asked_about = load }
 }
 
 // A hint is forgotten once the word has moved, so that undoing the move doesn't bring it back.

@@ -1,6 +1,5 @@
 // The logbook, as the browser keeps it.
 import storage
-import ../rules/assignment { Assignment }
 import ../rules/journey { Journey }
 import ../rules/logbook { Attempt, Logbook }
 
@@ -8,10 +7,10 @@ live slot = storage.slot("carry-the-word-ladder", Logbook {})
 
 pub live book = @slot.value
 
-pub fn record(job: Assignment, trip: Journey, had_hint: Bool) {
-  attempt = Attempt { job, moves: trip.moves, had_hint }
+// Saves a journey in place of `seen`, and returns what was saved. That's none if another tab got
+// there first.
+pub fn record(seen: Attempt, trip: Journey, had_hint: Bool) -> Attempt? {
+  attempt = Attempt { job: seen.job, moves: trip.moves, had_hint }
   stars = logbook.stars_for(trip, had_hint).size
-  @slot.change(it => it.record(attempt, stars))
+  if @slot.change(it => it.record(attempt, stars, seen)) { attempt } else { none }
 }
-
-pub fn note_hint(job: Assignment) { @slot.change(it => it.note_hint(job)) }

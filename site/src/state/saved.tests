@@ -220,21 +220,38 @@ test "two tabs keep each other's progress" {
   expect spelling(second) == "SLICK" and stars_in_house(second, 1) == 3
 }
 
-test "of two tabs on one job, the journey that moved last is kept, even if the other takes a hint" {
+test "two tabs on one job carry the same word, and a hint in either loses no move" {
   (first, second) = (open("/"), open("/"))
   first.click("BUNCH")
-  second.click("BEECH")
-  second.press("right")
-  expect spelling(first) == "BUNCH" and spelling(open("/")) == "BEECH"
-  first.press("left")
-  expect places(open("/")) == across(0, 6)
+  expect spelling(second) == "BUNCH"
+  press_all(second, "2 e 3 e right")
+  expect spelling(first) == "BEECH" and spelling(open("/")) == "BEECH"
+  first.press("right")
+  expect places(open("/")) == across(3, 6)
 
   second.click("BEACH")
   ask_for_hint(first)
   first.reload()
-  expect spelling(first) == "BEACH" and places(first) == across(2, 6)
+  expect spelling(first) == "BEACH" and places(first) == across(3, 6)
   carry_beach_upstairs(first)
-  expect missed_stars(first).has("No hints")
+  expect missed_stars(first).has("No hints") and missed_stars(second).has("No hints")
+}
+
+test "the game goes on when nothing can be saved, or what was saved is erased" {
+  is_full = each(true, false)
+  tab = open("/")
+  tab.press("right")
+  if is_full {
+    tab.set_storage_full(true)
+  } else {
+    tab.store(:local, "carry-the-word-ladder", none)
+  }
+
+  tab.press("right")
+  tab.click("BEACH")
+  expect spelling(tab) == "BEACH" and places(tab) == across(3, 6)
+  carry_beach_upstairs(tab)
+  expect missed_stars(tab) == []
 }
 
 test "a key in a tab that was left open doesn't wipe out the journey made in another" {
