@@ -89,3 +89,13 @@ test "an odd job that's resumed from the bare address has its own address again,
   expect spelling(tab) == "SWING"
   expect spelling(open_tab(tab.address(), browser: "friend")) == "SWING"
 }
+
+test "Back returns to the floor that was opened at the bare address, even after a reload" {
+  tab = open("/")
+  tab.click("Floor 1. Choose a job")
+  tab.click("Floor 2, CLOCK, 0 stars")
+  settle()
+  tab.reload()
+  tab.back()
+  expect spelling(tab) == "BENCH"
+}
