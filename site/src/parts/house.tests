@@ -99,3 +99,16 @@ test "Back returns to the floor that was opened at the bare address, even after 
   tab.back()
   expect spelling(tab) == "BENCH"
 }
+
+test "however a job was reached, the tab's address is that job's and no other's" {
+  set_time_limit(120s)
+  (earlier, word) = each(("/", "BENCH"), ("/?floor=5", "BEDDING"), ("/?bulk=small&job=1", "SWING"))
+  open(earlier).close()
+  tab = open(each(Text(earlier), "/", "/?floor=13", "/?bulk=heavy"))
+  expect spelling(tab) == word
+  expect spelling(open_tab(tab.address(), browser: "friend")) == word
+
+  expect spelling(open("/?floor=2")) == "CLOCK"
+  tab.reload()
+  expect spelling(tab) == word
+}
