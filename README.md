@@ -39,8 +39,7 @@ The brief left these open, so they're choices that the owner may want to look at
   odd jobs. A job that has had no move or hint takes no room.
 - Tabs that have the same job open share one journey, and its hints. A tab that slept through
   another's moves catches up with them in place of making its own.
-- An address that names no job reopens the latest one. If that's an odd job, the address changes to
-  the job's own.
+- An address that names no job reopens the latest one, and changes to that job's own.
 - An odd job's address always gives the same hallway. It holds only a bulk and a number, so that
   depends on the words and their order, the generator, the rules and how the solver breaks ties. To
   change any of those, give the new hallways addresses of their own.

@@ -120,7 +120,7 @@ test "the top floor leads on to an odd job, and an odd job to another of its bul
     attempts: [Attempt { job, moves }],
   }))
 
-  tab.reload()
+  tab.visit("/")
   settle()
   expect tab.count(css(".receipt .earned")) == 3
   tab.click(onward)

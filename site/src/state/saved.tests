@@ -293,7 +293,7 @@ test "a saved game that's damaged or breaks the rules can't put the word anywher
   )
   tab = open("/")
   tab.store(:local, "carry-the-word-ladder", text)
-  tab.reload()
+  tab.visit("/")
   expect spelling(tab) == "BENCH" and places(tab) == across(1, 6)
 }
 
@@ -308,7 +308,7 @@ const first_edition = `{"best":[[1,3],[4,2]],"attempts":[`
 test "a game that was saved by the first edition resumes where it was left" {
   tab = open("/")
   tab.store(:local, "carry-the-word-ladder", first_edition)
-  tab.reload()
+  tab.visit("/")
   expect spelling(tab) == "STING" and places(tab) == [(2, 2), (1, 2), (0, 2), (0, 3), (0, 4)]
   expect stars_in_house(tab, 1) == 3 and stars_in_house(tab, 4) == 2
   tab.visit("/?floor=1")

@@ -12,12 +12,12 @@ live named = Assignment.read(router.query("floor"), router.query("bulk"), router
 
 pub live current = @named else @last_visit
 
-// An odd job has to be in the address even when it was resumed, or a friend would get something
-// else.
+// A job has to be in the address even when it was resumed, or Back, a reload or a friend could get
+// another.
 task show_address {
   restart on @named
 
-  if @named is none and @current is :odd_job(_, _) { router.replace(@current.address()) }
+  if @named is none { router.replace(@current.address()) }
 }
 
 pub live next_floor: floors.Number? = if @current is :floor(number) {
