@@ -139,6 +139,15 @@ test "a second finger doesn't take over a drag" {
   expect places(tab) == across(2, 6)
 }
 
+test "nor does one that lands on another letter" {
+  tab = open("/")
+  tab.finger_down(board, 180.0, 360.0)
+  tab.finger_down(board, 60.0, 360.0, finger: 2)
+  tab.finger_up(finger: 2)
+  tab.finger_move(board, 240.0, 360.0)
+  expect places(tab) == across(2, 6)
+}
+
 test "a dotted track curves from an end of the word to its handle" {
   tab = open("/")
 
