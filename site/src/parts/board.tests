@@ -148,6 +148,33 @@ test "nor does one that lands on another letter" {
   expect places(tab) == across(2, 6)
 }
 
+test "a drag ends as it would alone, wherever a second finger comes and goes" {
+  set_time_limit(120s)
+
+  // The first finger drags the A down a square, or swings Alf.
+  (from, to, expected) = each(
+    ((480.0, 360.0), (480.0, 420.0), across(6, 7)),
+    ((312.0, 360.0), (480.0, 480.0), [(8, 8), (8, 7), (8, 6), (9, 6), (10, 6)]),
+  )
+
+  // The second lands on a letter, on Zoe, on a handle or on the floor.
+  stray = each((540.0, 360.0), (645.0, 360.0), (480.0, 240.0), (600.0, 300.0))
+  tab = at_the_corner()
+  tab.finger_down(board, from.0, from.1)
+  tab.finger_down(board, stray.0, stray.1, finger: 2)
+  if each(false, true) { tab.finger_move(board, 600.0, 480.0, finger: 2) }
+  tab.finger_up(finger: 2)
+  expect places(tab) == across(6, 6) and tab.count(css(".word .picked")) == 0
+  tab.finger_move(board, to.0, to.1)
+  tab.finger_up()
+  expect places(tab) == expected
+
+  // Once the first has let go, any finger can take hold.
+  tab.finger_down(board, 480.0, 60.0 * F64(expected[2].1), finger: 2)
+  tab.finger_up(finger: 2)
+  expect tab.texts(css(".letter:has(.picked)")) == ["A"]
+}
+
 test "a dotted track curves from an end of the word to its handle" {
   tab = open("/")
 
