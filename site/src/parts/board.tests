@@ -161,9 +161,12 @@ test "a drag ends as it would alone, wherever a second finger comes and goes" {
   stray = each((540.0, 360.0), (645.0, 360.0), (480.0, 240.0), (600.0, 300.0))
   tab = at_the_corner()
   tab.finger_down(board, from.0, from.1)
-  tab.finger_down(board, stray.0, stray.1, finger: 2)
-  if each(false, true) { tab.finger_move(board, 600.0, 480.0, finger: 2) }
-  tab.finger_up(finger: 2)
+  for wanders in [false, true] {
+    tab.finger_down(board, stray.0, stray.1, finger: 2)
+    if wanders { tab.finger_move(board, 600.0, 480.0, finger: 2) }
+    tab.finger_up(finger: 2)
+  }
+
   expect places(tab) == across(6, 6) and tab.count(css(".word .picked")) == 0
   tab.finger_move(board, to.0, to.1)
   tab.finger_up()

@@ -32,6 +32,7 @@ fn aim_for(swing: Swing?) -> Aim? {
 }
 
 pub fn grab(grip: Grip, id: Int) {
+  if @drag is some(held) and held.id != id { return }
   load = game.trip?.load() else return
   square = match grip {
     :letter(at) => load.squares[at]
