@@ -117,6 +117,16 @@ test "a hint still costs its star when Undo takes back Start over" {
   expect missed_stars(tab) == ["No hints"] and stars_in_house(tab, 1) == 2
 }
 
+test "a hint after Carry it again doesn't count against the delivery that Undo brings back" {
+  tab = open("/")
+  tab.click("BEACH")
+  carry_beach_upstairs(tab)
+  tab.click("Carry it again")
+  ask_for_hint(tab)
+  tab.click("Undo")
+  expect missed_stars(tab) == []
+}
+
 test "no star is lost for changes that are undone, or for a hint on another floor" {
   tab = open("/?floor=2")
   ask_for_hint(tab)
