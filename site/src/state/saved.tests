@@ -127,6 +127,30 @@ test "a hint after Carry it again doesn't count against the delivery that Undo b
   expect missed_stars(tab) == []
 }
 
+test "a delivery's receipt never changes, whatever comes between Carry it again and Undo" {
+  set_time_limit(120s)
+  (tab, other) = (open("/"), open("/"))
+  had_hint = each(false, true)
+  if had_hint { ask_for_hint(tab) }
+  tab.click("BEACH")
+  carry_beach_upstairs(tab)
+  receipt = tab.texts(css(".receipt"))
+  expect missed_stars(tab).has("No hints") == had_hint
+
+  tab.click("Carry it again")
+  match each(0..4) {
+    0 => ask_for_hint(tab)
+    1 => ask_for_hint(other)
+    2 => press_all(tab, "up 1 x")
+    else => other.reload()
+  }
+
+  settle()
+  tab.click("Undo")
+  expect tab.texts(css(".receipt")) == receipt
+  expect open("/").texts(css(".receipt")) == receipt
+}
+
 test "no star is lost for changes that are undone, or for a hint on another floor" {
   tab = open("/?floor=2")
   ask_for_hint(tab)
