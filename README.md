@@ -34,7 +34,8 @@ The brief left these open, so they're choices that the owner may want to look at
   and keeps only words that join a long ladder, so many real words aren't in it.
 - Par is the fewest spelling changes that will do. There's a star for delivering, one for par, and
   one for using no hints. Changes that are undone don't count, and starting over forgets the hints.
-  Taking Start over back with Undo remembers them again.
+  Taking Start over back with Undo remembers them again, and a hint never counts against a delivery
+  that came before it.
 - The browser keeps each floor's best stars and its journey, and the journeys of the twenty latest
   odd jobs. A job that has had no move or hint takes no room.
 - Tabs that have the same job open share one journey, and its hints. A tab that slept through

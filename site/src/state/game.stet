@@ -96,8 +96,9 @@ pub fn note_hint() -> Bool {
 
 pub fn undo() {
   if @abandoned.take() is some((earlier, earlier_had_hint)) {
+    // A hint since starting over could still help a journey that hasn't finished.
+    @had_hint = earlier_had_hint or (@had_hint and not earlier.is_delivered())
     @trip = earlier
-    @had_hint = @had_hint or earlier_had_hint
     return moved_on()
   }
 
