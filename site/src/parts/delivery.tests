@@ -90,6 +90,23 @@ test "the slider and the list each move the replay" {
   expect spelling(tab) == "BEACH" and places(tab) == across(1, 6) and tab.is_visible("Move 1 of 13")
 }
 
+// Whether all of it is in the window, and clear of the buttons that lead on.
+fn can_be_seen(tab: BrowserTab, target: Str, window_height: Int) -> Bool {
+  box = tab.bounding_box(target)
+  box.y >= 0.0
+    and box.y + box.height <= F64(window_height)
+    and not box.overlaps(tab.bounding_box(css(".onward")))
+}
+
+test "a phone on its side shows the delivered word in the list, beside the replay" {
+  set_time_limit(120s)
+  tab = delivered_by_way_of(["BEACH"])
+  tab.resize(844, 390)
+  tab.type("Move", "0")
+  tab.type("Move", "12")
+  expect current_rung(tab) == ["BEACH"] and can_be_seen(tab, css(".ladder [aria-current]"), 390)
+}
+
 test "keys can't disturb a delivered word, and it can be carried again" {
   tab = delivered_by_way_of(["BEACH"])
   press_all(tab, "down ctrl+z 1 p")
