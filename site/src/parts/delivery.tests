@@ -1,7 +1,9 @@
 import json
-import test_tabs { BrowserTab, css, wait }
+import test_tabs { BrowserTab, css, open_blank_tab, wait }
 import ../helpers { across, carry_beach_upstairs, open, places, press_all, settle, spelling }
+import ../rules/load { Move }
 import ../rules/logbook { Attempt, Logbook }
+import ../rules/words
 
 with test_tabs
 
@@ -105,6 +107,35 @@ test "a phone on its side shows the delivered word in the list, beside the repla
   tab.type("Move", "0")
   tab.type("Move", "12")
   expect current_rung(tab) == ["BEACH"] and can_be_seen(tab, css(".ladder [aria-current]"), 390)
+}
+
+test "the replay and the word that it has reached show together, on any screen, however long the list" {
+  set_time_limit(120s)
+  (width, height) = each((1280, 800), (1024, 520), (390, 750), (340, 600), (844, 390), (667, 330))
+  job = Assignment.floor(12).job() else panic("it can't be offered")
+  there_and_back = [Move.respell(words.neighbors(job.start.word)[0]), :respell(job.start.word)]
+  moves = List.filled_by(12, i => there_and_back[i % 2]) + job.solution
+  tab = open_blank_tab()
+  tab.resize(width, height)
+  tab.set_reduced_motion(true)
+  tab.store(:local, "carry-the-word-ladder", json.encode(Logbook {
+    attempts: [Attempt { job: :floor(12), moves }],
+  }))
+
+  tab.visit("/")
+  settle()
+  rung = css(".ladder [aria-current]")
+  for moves_made in [0, 1, 11, moves.size, 5, 0] {
+    tab.type("Move", "{moves_made}")
+    wait(100ms)
+    expect can_be_seen(tab, css(".board"), height) and can_be_seen(tab, rung, height)
+
+    // Nor is it scrolled out of anything that holds it.
+    box = tab.bounding_box(rung)
+    for holder in [tab.bounding_box(css(".ladder")), tab.bounding_box(css(".clipboard"))] {
+      expect holder.y <= box.y and box.y + box.height <= holder.y + holder.height
+    }
+  }
 }
 
 test "keys can't disturb a delivered word, and it can be carried again" {
