@@ -107,6 +107,7 @@ test "a phone on its side shows the delivered word in the list, beside the repla
   tab.type("Move", "0")
   tab.type("Move", "12")
   expect current_rung(tab) == ["BEACH"] and can_be_seen(tab, css(".ladder [aria-current]"), 390)
+  expect can_be_seen(tab, css(".receipt"), 390)
 }
 
 test "the replay and the word that it has reached show together, on any screen, however long the list" {

@@ -9,10 +9,15 @@
   border: 3px solid var(--wood);
 }
 
+/* Beside the replay it stands up, and scrolls by itself to leave the replay where it is. */
 .tall {
   --spelling-size: 1.25rem;
   flex-direction: column;
   width: 12rem;
+  min-height: 5.5rem;
+  overflow-y: auto;
+  scroll-padding-block: 1.25rem;
+  scrollbar-width: thin;
   margin-inline: auto;
   padding-block: 0.6rem;
   border-inline: 7px solid var(--wood);
@@ -25,3 +30,8 @@
 .tall button:hover { background: #ffffff14; }
 .ahead button { opacity: 0.55; }
 li[aria-current] { background: #2f5277; }
+
+/* A phone has no room for the receipt between the replay and its words. */
+@media (max-width: 52rem) and (orientation: portrait), (max-height: 30rem) and (orientation: landscape) {
+  .tall { order: -1; max-height: 7.5rem; }
+}

@@ -7,10 +7,23 @@ import ./speller { Spelling }
 pub view Ladder(rungs: [Rung], moves_made: Int, can_choose: Bool = false, on.choose: Int) {
   live current = rungs.find_last_where(rung => rung.moves_made <= moves_made)
 
+  // The list keeps up with the replay.
+  task show_current {
+    run while can_choose
+    restart on @current
+
+    await next_draw()
+    Window.scroll_into_view("current-rung")
+  }
+
   <ol class="ladder" class.tall={can_choose} aria-label="The words so far">
     for i, rung in rungs key i {
       changed = if i == 0 { none } else { words.changed_position(rungs[i - 1].word, rung.word) }
-      <li aria-current={if i == @current { "step" }} class.ahead={rung.moves_made > moves_made}>
+      <li
+        id={if i == @current { "current-rung" }}
+        aria-current={if i == @current { "step" }}
+        class.ahead={rung.moves_made > moves_made}
+      >
         if can_choose {
           <button
             class="plain"
