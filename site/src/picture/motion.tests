@@ -72,6 +72,22 @@ test "the replay draws each move as the play does, and its trails keep out of th
   }
 }
 
+test "a change that's made while moves are being drawn shows in its turn, and so does its undoing"
+    with test_tabs {
+  tab = open("/")
+  press_all(tab, "right right right right right 3 a , . n")
+  always(() => is_drawn_lawfully(tab), () => settle())
+  press_all(tab, "ctrl+z ctrl+z ctrl+z ctrl+z")
+  always(() => is_drawn_lawfully(tab), () => settle())
+}
+
+// The word in that test is BENCH until it reaches the corner, and BEACH whenever it's bent.
+fn is_drawn_lawfully(tab: BrowserTab) -> Bool {
+  word = tab.texts(css(".word .letter")).join("")
+  (x, y) = place_of(tab, css(".word .letter:last-of-type"))
+  if y != 6 { word == "BEACH" } else { x == 10 or word == "BENCH" }
+}
+
 // The squares that the word's last letter is drawn over in the next second, in order.
 fn path_of_last_letter(tab: BrowserTab) -> List<(Int, Int)> {
   var path = List<(Int, Int)>()
