@@ -83,8 +83,8 @@ and say nothing of what the page draws or stores.
 ## What's checked as it runs
 
 - Each hallway, when it's opened, as above. One that fails isn't offered.
-- Each move of a hint's route, when the route is found. So a hint is always a move that the rules
-  allow. If the solver found no route, or a bad one, asking for the hint would panic.
+- A hint's route, when it's found. So a hint is always the first of some moves that the rules allow,
+  and that end on the stairs. If the solver found no route, or a bad one, asking for the hint would panic.
 
 ## What's only tested
 
@@ -96,7 +96,7 @@ and say nothing of what the page draws or stores.
 - That addresses and saved games keep their meaning. Tests hold the word list, the floors, the
   hallways behind some 120 addresses and a saved game as they were when the game came out. An edit
   that changed only other addresses would get past them.
-- That hints lead to the stairs, and that one costs its star through Start over, Undo and a reload.
+- That following one hint after another ends in a delivery, and that one costs its star through Start over, Undo and a reload.
   The page is compared with a plain model of those.
 - That the drawing keeps to the rules. In each floor's solution, every letter is drawn over just the
   squares that the rules look at, and the replay draws the same.
