@@ -40,7 +40,8 @@ view Page() {
 view Job() {
   if game.trip is some(trip) {
     if trip.is_delivered() and stage.is_still {
-      <Delivery trip={trip}/>
+      // Another tab's delivery can take this one's place, and needs a replay of its own.
+      <Delivery trip={trip} key={trip.moves}/>
     } else {
       <Play trip={trip}/>
     }

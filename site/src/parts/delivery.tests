@@ -157,6 +157,20 @@ test "a second delivery's replay starts from its own beginning" {
   expect tab.is_visible("Pause") and tab.is_visible("Move 0 of 12")
 }
 
+test "a delivery that arrives from another tab is replayed from its own beginning to its own end" {
+  tab = delivered_by_way_of(["BEACH", "PEACH", "REACH"])
+  wait(2s)
+  moves = Assignment.floor(1).job()?.solution else panic("it can't be offered")
+  tab.store(:local, "carry-the-word-ladder", json.encode(Logbook {
+    attempts: [Attempt { job: :floor(1), moves }],
+  }))
+
+  wait(50ms)
+  expect tab.is_visible("Move 0 of 12")
+  wait(5s)
+  expect tab.is_visible("Move 12 of 12") and tab.is_visible("Play")
+}
+
 test "the top floor leads on to an odd job, and an odd job to another of its bulk" {
   set_time_limit(120s)
   (job, onward, address) = each(
