@@ -89,13 +89,26 @@ pub fn Logbook.record(edit self, attempt: Attempt, stars: Int, seen: Attempt) ->
   }
 
   spec odd_jobs = (old @attempts).filter(other => other.job is :odd_job(_, _))
+  spec is_crowded =
+    attempt.job is :odd_job(_, _) and not old @has(attempt.job) and odd_jobs.size >= 20
   claim every job: Assignment {
     job == attempt.job
       or @attempt_at(job) == old @attempt_at(job)
-      or (odd_jobs.size >= 20 and job == odd_jobs[0].job and not old @has(attempt.job))
+      or (is_crowded and job == odd_jobs[0].job)
   }
 
   claim @attempts.count(other => other.job is :odd_job(_, _)) <= max(odd_jobs.size, 20)
+
+  // The attempts stay in order of age, with this one last.
+  spec spared = if is_crowded {
+    (old @attempts).filter(other => other.job != odd_jobs[0].job)
+  } else {
+    old @attempts
+  }
+
+  claim if result and @has(attempt.job) {
+    @attempts == spared.filter(other => other.job != attempt.job) + [attempt]
+  }
 
   if @has(attempt.job) and @attempt_at(attempt.job) != seen { return false }
   if attempt.job is :floor(floor) { @best[floor] = max(stars, @stars_on(floor)) }
@@ -120,6 +133,7 @@ fn Logbook.odd_jobs(self) -> List<Attempt> {
 }
 
 fn Logbook.forget(edit self, job: Assignment) {
+  claim @attempts == (old @attempts).filter(attempt => attempt.job != job)
   claim not @has(job)
   claim every other: Assignment { other == job or @attempt_at(other) == old @attempt_at(other) }
   claim @odd_jobs().size <= old @odd_jobs().size
