@@ -20,6 +20,18 @@ It's written in Stet, whose pages are experimental. It has only been tried in Ch
     stet test
     stet prove
 
+## Open questions
+
+- **Should Start over forget the hints?** It does, so a player can follow them almost to the stairs,
+  start over, and earn all three stars from memory. A hint could count until the job is delivered.
+- **Should Start over ask first?** It doesn't. Undo takes it back, but not after a move, a reload or
+  a change of job.
+- **Are twenty odd jobs enough to keep?** Playing a twenty-first drops the oldest one's journey,
+  finished or not, and nothing says so. Unfinished ones could be dropped last.
+- **Should a swing need more room?** Only the middles of the letters have to miss the walls, so a
+  tile or a mover can be drawn over one, and an end can pass over the word itself. A stricter rule
+  would change the pars, and the hallways behind shared addresses. So would adding a word.
+
 ## The rules
 
 The brief left these open, so they're choices that the owner may want to look at.
@@ -39,7 +51,8 @@ The brief left these open, so they're choices that the owner may want to look at
 - The browser keeps each floor's best stars and its journey, and the journeys of the twenty latest
   odd jobs. A job that has had no move or hint takes no room.
 - Tabs that have the same job open share one journey, and its hints. A tab that slept through
-  another's moves catches up with them in place of making its own.
+  another's moves catches up with them in place of making its own. The browser has no lock, so of
+  two saves within a few milliseconds, one may be lost.
 - An address that names no job reopens the latest one, and changes to that job's own.
 - An odd job's address always gives the same hallway. It holds only a bulk and a number, so that
   depends on the words and their order, the generator, the rules and how the solver breaks ties. To
@@ -74,8 +87,9 @@ The brief left these open, so they're choices that the owner may want to look at
   no hint. Working out par, and remembering whether there was a hint, are only tested.
 - **The logbook** never lowers a floor's stars, or gives a floor another job's. No job costs a floor
   its journey, and looking at a job costs no journey at all. Only the oldest odd job's is ever
-  dropped, to make room among twenty. A journey is never replaced by a tab that hasn't seen it. That
-  the page records the right journey under the right job, and knows what it has seen, is only tested.
+  dropped, to make room among twenty. A save is refused just when it would replace a journey that
+  the tab hasn't seen. That the page records the right journey under the right job, and knows what
+  it has seen, is only tested.
 
 The proofs are about calls that return, and don't rule out a panic. They stop at the edge of rules/,
 and say nothing of what the page draws or stores.
@@ -84,7 +98,8 @@ and say nothing of what the page draws or stores.
 
 - Each hallway, when it's opened, as above. One that fails isn't offered.
 - A hint's route, when it's found. So a hint is always the first of some moves that the rules allow,
-  and that end on the stairs. If the solver found no route, or a bad one, asking for the hint would panic.
+  and that end on the stairs. If the solver found no route, or a bad one, asking for the hint would
+  panic.
 
 ## What's only tested
 
@@ -96,12 +111,13 @@ and say nothing of what the page draws or stores.
 - That addresses and saved games keep their meaning. Tests hold the word list, the floors, the
   hallways behind some 120 addresses and a saved game as they were when the game came out. An edit
   that changed only other addresses would get past them.
-- That following one hint after another ends in a delivery, and that one costs its star through Start over, Undo and a reload.
-  The page is compared with a plain model of those.
+- That following one hint after another ends in a delivery, and that one costs its star through
+  Start over, Undo and a reload. The page is compared with a plain model of those, in one tab and in
+  two.
 - That the drawing keeps to the rules. In each floor's solution, every letter is drawn over just the
   squares that the rules look at, and the replay draws the same.
 - The rest of what's on the screen: dragging, keys, the list of words on offer, changing jobs,
-  saving, two tabs at once and the phone layouts.
+  saving, two tabs at once, the phone layouts, and that the replay's word stays in sight.
 
 ## The code
 
