@@ -20,36 +20,28 @@ It's written in Stet, whose pages are experimental. It has only been tried in Ch
     stet test
     stet prove
 
-## Open questions
-
-- **Should Start over forget the hints?** It does, so a player can follow them almost to the stairs,
-  start over, and earn all three stars from memory. A hint could count until the job is delivered.
-- **Should Start over ask first?** It doesn't. Undo takes it back, but not after a move, a reload or
-  a change of job.
-- **Are twenty odd jobs enough to keep?** Playing a twenty-first drops the oldest one's journey,
-  finished or not, and nothing says so. Unfinished ones could be dropped last.
-- **Should a swing need more room?** Only the middles of the letters have to miss the walls, so a
-  tile or a mover can be drawn over one, and an end can pass over the word itself. A stricter rule
-  would change the pars, and the hallways behind shared addresses. So would adding a word.
-
 ## The rules
 
-The brief left these open, so they're choices that the owner may want to look at.
+The brief left these open.
 
 - The vowels are A, E, I, O and U. One at either end of the word isn't a hinge.
 - A slide moves the whole word one square, in the shape that it has.
 - A swing turns one end a quarter turn. It can pass over furniture and over the rest of the word,
-  but the middle of no letter may pass through a wall. The movers take up no room.
+  but the middle of no letter may pass through a wall. Only the middles count, so a tile can be
+  drawn over a wall, and the movers take up no room.
 - A bent vowel can be replaced by another vowel.
 - A word is delivered when every letter is on the stairs.
 - There are about 5,000 built-in words, of five to seven letters. The list was written for this game
   and keeps only words that join a long ladder, so many real words aren't in it.
 - Par is the fewest spelling changes that will do. There's a star for delivering, one for par, and
-  one for using no hints. Changes that are undone don't count, and starting over forgets the hints.
-  Taking Start over back with Undo remembers them again, and a hint never counts against a delivery
-  that came before it.
+  one for using no hints. Changes that are undone don't count.
+- Start over forgets the hints, so three stars can be earned from memory. Taking it back with Undo
+  remembers them again, and a hint never counts against a delivery that came before it.
+- Start over doesn't ask first. Undo takes it back, but not after a move, a reload or a change of
+  job.
 - The browser keeps each floor's best stars and its journey, and the journeys of the twenty latest
-  odd jobs. A job that has had no move or hint takes no room.
+  odd jobs. Playing a twenty-first drops the oldest one's journey, finished or not, and nothing says
+  so. A job that has had no move or hint takes no room.
 - Tabs that have the same job open share one journey, and its hints. A tab that slept through
   another's moves catches up with them in place of making its own. The browser has no lock, so of
   two saves within a few milliseconds, one may be lost.
@@ -57,6 +49,29 @@ The brief left these open, so they're choices that the owner may want to look at
 - An odd job's address always gives the same hallway. It holds only a bulk and a number, so that
   depends on the words and their order, the generator, the rules and how the solver breaks ties. To
   change any of those, give the new hallways addresses of their own.
+
+### Measuring up
+
+- Until delivery, Measure up lays a yardstick on the word's squares. It comes out with the earlier
+  marks, and one wherever the word is bent. Any square but the two ends can be marked as a hinge,
+  and unmarked unless the yardstick is bent there.
+- It slides and swings just as a word with those hinges would. On the stairs a mover says that it
+  would go, but nothing is delivered.
+- While it's out, Undo takes back its moves and markings, and never the journey's. Spelling changes,
+  Hint and Start over are off. A hint that was showing comes back afterward, and one that was still
+  being worked out is dropped, at no cost.
+- Put it away, Escape, a change of job or another tab's changing the journey returns to the word,
+  and ends any drag. Another tab's hint doesn't.
+- Marks last through moves, Undo and Start over. Clear marks, a delivery, a change of job and a
+  reload remove them. They aren't saved, or shared between tabs.
+- The nearest words are those with a vowel at every mark that take the fewest changes, each allowed
+  as the real word lies. The first three are named, alphabetically. If a straightened word would
+  need fewer changes, or only it could get there, that number is given too, whether or not there's
+  room to straighten it.
+- Show the way lists the alphabetically first of the shortest ladders to any of them, and counts as
+  a hint in every way. Nothing else about measuring changes the journey, its Undo or its stars.
+- That ladder stays up while the word follows it or slides, and undoing a slide counts as sliding.
+  It goes at any other change to the word or the marks, and whenever Start over forgets its hint.
 
 ## What's proved
 
