@@ -26,6 +26,16 @@ pub fn is_bent_at(pose: [Square], at: Int) -> Bool {
   0 < at < pose.size - 1 and pose[at - 1].x != pose[at + 1].x and pose[at - 1].y != pose[at + 1].y
 }
 
+// The positions between the two ends that pass a test, in order.
+pub fn inner_where(pose: [Square], is_wanted: fn(Int) -> Bool) -> List<Int> {
+  var found = List<Int>()
+  for at in 1..pose.size - 1 {
+    if is_wanted(at) { found.push(at) }
+  }
+
+  found
+}
+
 // Each letter is beside the one before it.
 pub fn is_joined(pose: [Square]) -> Bool {
   every at in 1..pose.size { pose[at - 1].touches(pose[at]) }
