@@ -39,6 +39,8 @@ pub fn bends_at_vowels(word: Str, squares: [Square]) -> Bool {
 
 pub fn Load.is_bent_at(self, at: Int) -> Bool { pose.is_bent_at(@squares, at) }
 
+pub fn Load.bends(self) -> List<Int> { pose.inner_where(@squares, at => @is_bent_at(at)) }
+
 pub fn Load.is_on_stairs(self, hallway: Hallway) -> Bool { pose.is_on_stairs(hallway, @squares) }
 
 // Says why a move can't be made, or returns none if it can.
