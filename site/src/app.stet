@@ -48,7 +48,7 @@ view Job() {
   } else {
     <main class="hall waiting">
       <p role="status">
-        if game.is_measuring {
+        if game.is_opening {
           <Van/>
           "Measuring the hallway…"
         } else {

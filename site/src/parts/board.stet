@@ -4,9 +4,10 @@ import ../picture/motion
 import ../picture/scenery { Scenery }
 import ../picture/word { Word }
 import ../rules/journey { Journey }
-import ../rules/load { Load }
 import ../rules/pose { Swing }
 import ../state/game
+import ../state/gestures { Piece }
+import ../state/hands
 import ../state/hints
 import ../state/pointer { Grip }
 import ../state/stage
@@ -23,6 +24,8 @@ pub view Board(trip: Journey) {
   // A drag that was going on when the last board went away never heard its end.
   task forget_old_drag { pointer.cancel() }
 
+  piece = hands.piece else return
+
   <svg
     class="board"
     viewBox={canvas.view_box(@hallway)}
@@ -34,13 +37,13 @@ pub view Board(trip: Journey) {
     on.pointercancel={pointer.cancel()}
   >
     <Scenery hallway={@hallway}/>
-    if @is_waiting { <Tracks hallway={@hallway} load={@load}/> }
+    if @is_waiting { <Tracks hallway={@hallway} piece={piece}/> }
     if @aim is some(swing) {
-      <Ghost hallway={@hallway} load={@load} swing={swing}/>
+      <Ghost hallway={@hallway} piece={piece} swing={swing}/>
     }
     <Word word={@sprite.word} points={@sprite.points} picked={game.picked}/>
-    <Grips load={@load}/>
-    if @is_waiting { <Handles hallway={@hallway} load={@load}/> }
+    <Grips piece={piece}/>
+    if @is_waiting { <Handles hallway={@hallway} piece={piece}/> }
     if game.bump is some(bump) {
       <g class="bump" transform={middle_of(bump.square).translation()} key={bump.number}>
         <rect x="-28" y="-28" width="56" height="56" rx="10"/>
@@ -50,8 +53,8 @@ pub view Board(trip: Journey) {
 }
 
 // Unseen circles over the movers and the letters, for the pointer to take hold of.
-view Grips(load: Load) {
-  live points = load.squares.map(middle_of)
+view Grips(piece: Piece) {
+  live points = piece.squares.map(middle_of)
   live last = @points.size - 1
 
   <GripCircle grip={:mover(:first)} at={@points[0].toward(@points[1], -0.8)}/>

@@ -2,27 +2,26 @@
 import ../picture/canvas { Point, middle_of }
 import ../picture/motion
 import ../rules/hallway { Hallway }
-import ../rules/load { Load }
 import ../rules/pose { Swing }
-import ../state/game
-import ../state/gestures { Reach }
+import ../state/gestures { Piece, Reach }
+import ../state/hands
 import ../state/pointer
 import ../state/remarks
 
-pub view Handles(hallway: Hallway, load: Load) {
-  live clear = gestures.reaches(hallway, load).filter(reach => reach.is_clear)
+pub view Handles(hallway: Hallway, piece: Piece) {
+  live clear = gestures.reaches(hallway, piece).filter(reach => reach.is_clear)
 
   <g class="handles">
     for reach in @clear {
-      <Handle swing={reach.swing} at={spread_out(reach, @clear)} label={label(load, reach.swing)}/>
+      <Handle swing={reach.swing} at={spread_out(reach, @clear)} label={label(piece, reach.swing)}/>
     }
   </g>
 }
 
 // The dotted lines that lead from the ends of the word to their handles.
-pub view Tracks(hallway: Hallway, load: Load) {
-  for reach in gestures.reaches(hallway, load) if reach.is_clear {
-    <path class="track {reach.swing.end.name}" d={track(load, reach.swing)}/>
+pub view Tracks(hallway: Hallway, piece: Piece) {
+  for reach in gestures.reaches(hallway, piece) if reach.is_clear {
+    <path class="track {reach.swing.end.name}" d={track(piece, reach.swing)}/>
   }
 }
 
@@ -38,14 +37,16 @@ fn spread_out(reach: Reach, all: [Reach]) -> Point {
   )
 }
 
-fn label(load: Load, swing: Swing) -> Text {
-  "Swing {remarks.name_of(swing.end)} {swing.turn.name} around letter {swing.hinge + 1}, {Char(load.word[swing.hinge])}"
+fn label(piece: Piece, swing: Swing) -> Text {
+  around = "Swing {remarks.name_of(swing.end)} {swing.turn.name} around"
+  word = piece.word else return "{around} square {swing.hinge + 1}"
+  "{around} letter {swing.hinge + 1}, {Char(word[swing.hinge])}"
 }
 
 // The quarter circle that the end of the word follows.
-fn track(load: Load, swing: Swing) -> Text {
-  tip = middle_of(gestures.tip(load.squares, swing.end))
-  hinge = middle_of(load.squares[swing.hinge])
+fn track(piece: Piece, swing: Swing) -> Text {
+  tip = middle_of(gestures.tip(piece.squares, swing.end))
+  hinge = middle_of(piece.squares[swing.hinge])
   radius = tip.distance_to(hinge).round()
   landing = tip.turned(hinge, motion.quarters(swing.turn))
   "M {tip.text()} A {radius} {radius} 0 0 {if swing.turn == :clockwise { 1 } else { 0 }} {landing.text()}"
@@ -54,7 +55,7 @@ fn track(load: Load, swing: Swing) -> Text {
 view Handle(swing: Swing, at: Point, label: Str) {
   fn choose() {
     pointer.aim_at(none)
-    game.attempt(:carry(:swing(swing)))
+    hands.carry(:swing(swing))
   }
 
   <g
@@ -84,17 +85,20 @@ view Handle(swing: Swing, at: Point, label: Str) {
 }
 
 // Where a swing would leave the letters, and any wall that they'd hit on the way.
-pub view Ghost(hallway: Hallway, load: Load, swing: Swing) {
-  live squares = pose.moved(load.squares, :swing(swing))
-  live obstacle = pose.obstacle(hallway, load.squares, :swing(swing))
+pub view Ghost(hallway: Hallway, piece: Piece, swing: Swing) {
+  live squares = pose.moved(piece.squares, :swing(swing))
+  live obstacle = pose.obstacle(hallway, piece.squares, :swing(swing))
 
   <g class="ghost-word" class.blocked={@obstacle is not none} aria-hidden="true">
-    <path class="sweep" d="{track(load, swing)} L {middle_of(load.squares[swing.hinge]).text()} Z"/>
+    <path
+      class="sweep"
+      d="{track(piece, swing)} L {middle_of(piece.squares[swing.hinge]).text()} Z"
+    />
     for at, square in @squares key at {
       if not swing.moves(at) { continue }
       <g transform={middle_of(square).translation()}>
         <rect x="-24" y="-24" width="48" height="48" rx="6"/>
-        <text>"{Char(load.word[at])}"</text>
+        if piece.word is some(word) { <text>"{Char(word[at])}"</text> }
       </g>
     }
     if @obstacle is some(found) {

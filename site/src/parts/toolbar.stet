@@ -4,6 +4,7 @@ import ../state/hints
 import ../rules/grid { Direction }
 import ../rules/journey { Journey }
 import ../state/game
+import ../state/hands
 
 pub view Toolbar(trip: Journey) {
   <div class="toolbar">
@@ -30,7 +31,7 @@ view SlideButton(direction: Direction, children: view()) {
     class="icon"
     class.hinted={hints.move == :carry(:slide(direction))}
     aria-label="Slide {direction.name}"
-    on.click={game.attempt(:carry(:slide(direction)))}
+    on.click={hands.carry(:slide(direction))}
   >
     children()
   </button>

@@ -1,7 +1,7 @@
 // Where to draw the letters, at rest or partway through a move.
 import ../rules/grid { Turn }
 import ../rules/journey { Journey, Step }
-import ../rules/load { Load }
+import ../rules/load { Load, Move }
 import ./canvas { Point, middle_of }
 
 // A trail has this many points for each swing, so that it looks round.
@@ -13,16 +13,20 @@ pub fn at_rest(load: Load) -> Sprite {
   Sprite { word: load.word, points: load.squares.map(middle_of) }
 }
 
-// `progress` runs from 0 to 1.
 pub fn during(step: Step, progress: F64) -> Sprite {
-  var sprite = at_rest(step.before)
-  match step.move {
+  partway(at_rest(step.before), step.move, progress)
+}
+
+// `progress` runs from 0 to 1.
+pub fn partway(before: Sprite, move: Move, progress: F64) -> Sprite {
+  var sprite = before
+  match move {
     :respell(word) => if progress >= 0.5 { sprite.word = word }
-    :carry(:slide(_)) => for at, square in step.after.squares {
-      sprite.points[at] = sprite.points[at].toward(middle_of(square), progress)
+    :carry(:slide(direction)) => for at, point in before.points {
+      sprite.points[at] = point.toward(middle_of(point.square().toward(direction)), progress)
     }
     :carry(:swing(swing)) => {
-      hinge = middle_of(step.before.squares[swing.hinge])
+      hinge = before.points[swing.hinge]
       angle = quarters(swing.turn) * eased(progress)
       for at in 0..sprite.points.size {
         if swing.moves(at) { sprite.points[at] = sprite.points[at].turned(hinge, angle) }

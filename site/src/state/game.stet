@@ -1,11 +1,9 @@
 // The journey that's being played, and everything that the player can do to it.
 import worker
-import ../rules/grid { Square, Turn }
+import ../rules/grid { Square }
 import ../rules/journey { Journey }
 import ../rules/load { Move, Refusal }
 import ../rules/logbook { Attempt }
-import ../rules/pose { End, Swing }
-import ../rules/words
 import ./remarks { Remark }
 import ./saved
 import ./schedule
@@ -16,7 +14,7 @@ pub data Bump { number: Int, square: Square }
 
 // This is none until the hallway has been solved.
 pub var trip: Journey? = none
-pub var is_measuring = true
+pub var is_opening = true
 pub var bump: Bump? = none
 
 // The letter that the keyboard changes, or swings the word around.
@@ -37,7 +35,7 @@ task open_job {
   restart on schedule.current
 
   @trip = none
-  @is_measuring = true
+  @is_opening = true
   @picked = none
   @abandoned = none
   stage.clear()
@@ -47,7 +45,7 @@ task open_job {
   @seen = saved.book.attempt_at(wanted)
   @trip = job.map(found => Journey.resume(found, @seen.moves))
   @had_hint = @seen.had_hint
-  @is_measuring = false
+  @is_opening = false
   moved_on()
 }
 
@@ -72,17 +70,6 @@ pub fn attempt(move: Move) {
 pub fn pick(at: Int) {
   if at >= (@trip?.load().word.size else 0) { return }
   @picked = if @picked == at { none } else { at }
-}
-
-pub fn type_letter(letter: u8) {
-  at = @picked else return say(remarks.nothing_picked)
-  word = @trip?.load().word else return
-  attempt(:respell(words.with_letter(word, at, letter)))
-}
-
-pub fn swing_at_picked(end: End, turn: Turn) {
-  hinge = @picked else return say(remarks.nothing_picked)
-  attempt(:carry(:swing(Swing { hinge, end, turn })))
 }
 
 pub fn say(remark: Remark) { @complaint = remark }

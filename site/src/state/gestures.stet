@@ -3,8 +3,19 @@ import ../picture/canvas { Point, middle_of, unit }
 import ../rules/grid { Direction, Square }
 import ../rules/hallway { Hallway }
 import ../rules/load { Load }
-import ../rules/pose { End, Swing }
+import ../rules/pose { Carry, End, Swing }
 import ../rules/words
+
+// All that the controls need to know of the thing that's being carried.
+pub data Piece { squares: List<Square>, hinges: List<Int>, word: Text? = none }
+
+pub fn Piece.of_word(load: Load) -> Piece {
+  Piece { squares: load.squares, hinges: words.hinges(load.word), word: load.word }
+}
+
+pub fn Piece.has_room(self, hallway: Hallway, carry: Carry) -> Bool {
+  pose.obstacle(hallway, @squares, carry) is none
+}
 
 // A swing, and the square that the end of the word would land on.
 pub data Reach { key swing: Swing, landing: Square, is_clear: Bool }
@@ -13,20 +24,20 @@ pub fn tip(squares: [Square], end: End) -> Square {
   squares[if end == :first { 0 } else { squares.size - 1 }]
 }
 
-pub fn reaches(hallway: Hallway, load: Load) -> List<Reach> {
-  pose.swings(words.hinges(load.word)).map(swing => Reach {
+pub fn reaches(hallway: Hallway, piece: Piece) -> List<Reach> {
+  pose.swings(piece.hinges).map(swing => Reach {
     swing,
-    landing: tip(pose.moved(load.squares, :swing(swing)), swing.end),
-    is_clear: load.refusal(hallway, :carry(:swing(swing))) is none,
+    landing: tip(pose.moved(piece.squares, :swing(swing)), swing.end),
+    is_clear: piece.has_room(hallway, :swing(swing)),
   })
 }
 
 // The swing that takes a mover nearest to the pointer, or none if they're nearest where they are.
-pub fn swing_toward(hallway: Hallway, load: Load, end: End, pointer: Point) -> Swing? {
-  choices = reaches(hallway, load).filter(reach => reach.swing.end == end)
+pub fn swing_toward(hallway: Hallway, piece: Piece, end: End, pointer: Point) -> Swing? {
+  choices = reaches(hallway, piece).filter(reach => reach.swing.end == end)
   nearest = try choices.min_by(reach => miss(reach, pointer))
   to_landing = pointer.distance_to(middle_of(nearest.landing))
-  if to_landing < pointer.distance_to(middle_of(tip(load.squares, end))) {
+  if to_landing < pointer.distance_to(middle_of(tip(piece.squares, end))) {
     nearest.swing
   } else {
     none

@@ -3,6 +3,7 @@ import widgets/shortcuts { Command }
 import ../rules/grid { Direction, Turn }
 import ../rules/pose { End }
 import ./game
+import ./hands
 
 pub type Action = slide(Direction) | swing(End, Turn) | undo
 
@@ -32,8 +33,8 @@ pub fn press(event: KeyEvent) {
   // After the delivery, the arrow keys belong to the replay's slider.
   if game.trip?.is_delivered() != false { return }
   match @listener.press(event, commands) else return type_character(event) {
-    :slide(direction) => game.attempt(:carry(:slide(direction)))
-    :swing(end, turn) => game.swing_at_picked(end, turn)
+    :slide(direction) => hands.carry(:slide(direction))
+    :swing(end, turn) => hands.swing_at_picked(end, turn)
     :undo => game.undo()
   }
 }
@@ -44,7 +45,7 @@ fn type_character(event: KeyEvent) {
   [character] = event.key.upper_ascii().bytes else return
   match character {
     '1'..='9' => game.pick(Int(character - '1'))
-    'A'..='Z' => game.type_letter(character)
+    'A'..='Z' => hands.type_letter(character)
     else => return
   }
 

@@ -1,10 +1,10 @@
 // Dragging and tapping the word.
 import ../picture/canvas { Point }
 import ../rules/grid { Square }
-import ../rules/load { Load }
 import ../rules/pose { End, Swing }
 import ./game
-import ./gestures
+import ./gestures { Piece }
+import ./hands
 import ./remarks
 
 pub type Grip = letter(Int) | mover(End)
@@ -15,7 +15,7 @@ data Drag { id: Int, grip: Grip, square: Square, has_moved: Bool = false }
 var drag: Drag? = none
 
 // An aim lapses as soon as the word moves or changes, which a key can make it do at any time.
-data Aim { swing: Swing, load: Load }
+data Aim { swing: Swing, piece: Piece }
 
 var latest_aim: Aim? = none
 
@@ -26,17 +26,14 @@ pub live aim: Swing? = if @latest_aim is some(latest) and latest == aim_for(late
   none
 }
 
-fn aim_for(swing: Swing?) -> Aim? {
-  trip = try game.trip
-  Aim { swing: try swing, load: trip.load() }
-}
+fn aim_for(swing: Swing?) -> Aim? { Aim { swing: try swing, piece: try hands.piece } }
 
 pub fn grab(grip: Grip, id: Int) {
   if @drag is some(held) and held.id != id { return }
-  load = game.trip?.load() else return
+  piece = hands.piece else return
   square = match grip {
-    :letter(at) => load.squares[at]
-    :mover(end) => gestures.tip(load.squares, end)
+    :letter(at) => piece.squares[at]
+    :mover(end) => gestures.tip(piece.squares, end)
   }
 
   @drag = Drag { id, grip, square }
@@ -45,11 +42,11 @@ pub fn grab(grip: Grip, id: Int) {
 
 pub fn move_to(point: Point, id: Int) {
   trip = game.trip else return
+  piece = hands.piece else return
   edit held = @drag else return
   if held.id != id { return }
   match held.grip {
-    :mover(end) =>
-      @latest_aim = aim_for(gestures.swing_toward(trip.job.hallway, trip.load(), end, point))
+    :mover(end) => @latest_aim = aim_for(gestures.swing_toward(trip.job.hallway, piece, end, point))
     :letter(at) => if point.square() != held.square {
       held.square = point.square()
       held.has_moved = true
@@ -63,13 +60,14 @@ fn pull(at: Int, target: Square) {
   loop {
     trip = game.trip else return
     if trip.is_delivered() { return }
-    wanted = gestures.slides_toward(trip.load().squares[at], target)
-    direction = wanted.first_where(way => trip.refusal(:carry(:slide(way))) is none) else {
+    piece = hands.piece else return
+    wanted = gestures.slides_toward(piece.squares[at], target)
+    direction = wanted.first_where(way => piece.has_room(trip.job.hallway, :slide(way))) else {
       // Trying it anyway shows what's in the way.
-      return game.attempt(:carry(:slide(wanted.first() else return)))
+      return hands.carry(:slide(wanted.first() else return))
     }
 
-    game.attempt(:carry(:slide(direction)))
+    hands.carry(:slide(direction))
   }
 }
 
@@ -79,7 +77,7 @@ pub fn release(id: Int) {
   match held.grip {
     :letter(at) => if not held.has_moved { game.pick(at) }
     :mover(end) => if @aim is some(swing) {
-      game.attempt(:carry(:swing(swing)))
+      hands.carry(:swing(swing))
     } else {
       game.say(remarks.on_being_tugged(end))
     }

@@ -3,7 +3,7 @@ import ../picture/motion { Sprite }
 import ../rules/journey { Step }
 import ../rules/load { Move }
 
-data Glide { step: Step, is_backward: Bool }
+data Glide { before: Sprite, move: Move, is_backward: Bool }
 
 var waiting = List<Glide>()
 var progress = 0.0
@@ -12,12 +12,20 @@ pub live is_still = @waiting.is_empty()
 
 // This is none once the picture has caught up.
 pub live sprite: Sprite? = @waiting.first().map(
-  glide => motion.during(glide.step, if glide.is_backward { 1.0 - @progress } else { @progress })
+  glide => motion.partway(
+    glide.before,
+    glide.move,
+    if glide.is_backward { 1.0 - @progress } else { @progress },
+  )
 )
 
 pub fn play(step: Step, is_backward: Bool = false) {
+  play_from(motion.at_rest(step.before), step.move, is_backward: is_backward)
+}
+
+pub fn play_from(before: Sprite, move: Move, is_backward: Bool = false) {
   if Window.matches_media("(prefers-reduced-motion: reduce)") { return }
-  @waiting.push(Glide { step, is_backward })
+  @waiting.push(Glide { before, move, is_backward })
 }
 
 pub fn clear() {
@@ -40,7 +48,7 @@ task animate {
     glide = @waiting.first() else return
 
     // The more moves are waiting, the faster they go.
-    @progress += (now - last_frame) * F64(@waiting.size) / milliseconds_for(glide.step.move)
+    @progress += (now - last_frame) * F64(@waiting.size) / milliseconds_for(glide.move)
     last_frame = now
     if @progress >= 1.0 {
       @progress = 0.0
