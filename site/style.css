@@ -12,6 +12,7 @@
   --ivory: #fdf8ea;
   --ink: #241d15;
   --brass: #f5c044;
+  --yardstick: #7fe3f5;
   --first-mover: #17948c;
   --first-skin: #f0c3a0;
   --last-mover: #dc5a28;

@@ -15,12 +15,30 @@ pub fn spelling(tab: BrowserTab) -> Text {
 }
 
 // The squares that the letters are drawn on, as (x, y).
-pub fn places(tab: BrowserTab) -> List<(Int, Int)> {
+pub fn places(tab: BrowserTab) -> List<(Int, Int)> { places_of(tab, ".word .letter") }
+
+// This is empty while the yardstick is away.
+pub fn yardstick(tab: BrowserTab) -> List<(Int, Int)> { places_of(tab, ".yardstick .yard") }
+
+fn places_of(tab: BrowserTab, selector: Str) -> List<(Int, Int)> {
   settle()
   List.filled_by(
-    tab.count(css(".word .letter")),
-    at => place_of(tab, css(".word .letter:nth-of-type({at + 1})")),
+    tab.count(css(selector)),
+    at => place_of(tab, css("{selector}:nth-of-type({at + 1})")),
   )
+}
+
+// The marked squares, counted from 1, as in "2 4".
+pub fn marks(tab: BrowserTab) -> Text { tab.texts(css(".marks [aria-pressed=true]")).join(" ") }
+
+// Presses one of the squares beside the hallway, counting from 1.
+pub fn mark(tab: BrowserTab, square: Int) { tab.click("Hinge at square {square}") }
+
+// Unlike a visit, this keeps the page's vars.
+pub fn go_to_floor(tab: BrowserTab, number: Int) {
+  tab.click(css(".masthead button[aria-haspopup]"))
+  tab.click(css(".storey:nth-last-child({number})"))
+  settle()
 }
 
 // Reads a transform such as "translate(60 120)". A square is 60 units wide.

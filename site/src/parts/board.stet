@@ -1,5 +1,6 @@
 // The hallway while it's being played.
 import ../picture/canvas { Point, middle_of }
+import ../picture/folding_rule { FoldingRule }
 import ../picture/motion
 import ../picture/scenery { Scenery }
 import ../picture/word { Word }
@@ -9,6 +10,7 @@ import ../state/game
 import ../state/gestures { Piece }
 import ../state/hands
 import ../state/hints
+import ../state/measuring
 import ../state/pointer { Grip }
 import ../state/stage
 import ./handles { Ghost, Handles, Tracks }
@@ -21,8 +23,13 @@ pub view Board(trip: Journey) {
     else if hints.move is some(:carry(:swing(swing))) { swing } else { none }
   live is_waiting = stage.is_still and not trip.is_delivered()
 
-  // A drag that was going on when the last board went away never heard its end.
-  task forget_old_drag { pointer.cancel() }
+  // A drag that was going on when the last board went away never heard its end. Nor may one
+  // that began on the yardstick go on to move the word.
+  task forget_old_drag {
+    restart on measuring.is_out
+
+    pointer.cancel()
+  }
 
   piece = hands.piece else return
 
@@ -41,7 +48,16 @@ pub view Board(trip: Journey) {
     if @aim is some(swing) {
       <Ghost hallway={@hallway} piece={piece} swing={swing}/>
     }
-    <Word word={@sprite.word} points={@sprite.points} picked={game.picked}/>
+    if measuring.stick is some(stick) {
+      <Word word={@load.word} points={@load.squares.map(middle_of)} is_put_down={true}/>
+      <FoldingRule
+        points={stage.sprite?.points else stick.squares.map(middle_of)}
+        marks={stick.marks}
+        picked={game.picked}
+      />
+    } else {
+      <Word word={@sprite.word} points={@sprite.points} picked={game.picked}/>
+    }
     <Grips piece={piece}/>
     if @is_waiting { <Handles hallway={@hallway} piece={piece}/> }
     if game.bump is some(bump) {

@@ -2,15 +2,23 @@
 import ../rules/journey { Journey }
 import ../state/game
 import ../state/hints
+import ../state/measuring
 import ../state/remarks
 import ../state/schedule
 import ./board { Board }
 import ./ladder { Ladder }
+import ./measure { Measure }
 import ./speech { Speech }
 import ./speller { Speller }
 import ./toolbar { Toolbar }
 
 pub view Play(trip: Journey) {
+  live small_talk = if measuring.stick is some(stick) {
+    remarks.on_measuring(trip.job.hallway, stick)
+  } else {
+    remarks.small_talk(schedule.current, trip)
+  }
+
   <main>
     <section class="hall">
       <Board trip={trip}/>
@@ -18,8 +26,9 @@ pub view Play(trip: Journey) {
     </section>
     <aside class="clipboard">
       <Speech
-        remark={game.complaint else hints.remark else remarks.small_talk(schedule.current, trip)}
+        remark={game.complaint else hints.remark else @small_talk}
       />
+      <Measure trip={trip}/>
       <Speller load={trip.load()}/>
       <section class="so-far">
         <header>

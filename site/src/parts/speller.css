@@ -16,10 +16,11 @@ p { margin: 0; font-size: 0.85rem; line-height: 2.25rem; }
   cursor: pointer;
 }
 
-.option:hover { background: #2f5277; }
+.option:enabled:hover { background: #2f5277; }
 .adds_hinge .option { border-color: var(--brass); }
 .option.picked { box-shadow: 0 0 0 2px var(--ivory); }
 .option.locked { border-style: dashed; background: none; opacity: 0.65; cursor: not-allowed; }
+.option:disabled { opacity: 0.4; cursor: not-allowed; }
 
 .spelling { color: var(--ivory); font: 700 var(--spelling-size, 0.95rem) var(--font-letters); letter-spacing: 0.05em; }
 .brass { color: var(--brass); }

@@ -5,6 +5,7 @@ import ../rules/load { Load }
 import ../rules/options { Effect, Option }
 import ../rules/words
 import ../state/game
+import ../state/measuring
 
 pub view Speller(load: Load) {
   live all = options.for_load(load)
@@ -34,6 +35,7 @@ view OptionButton(option: Option) {
     class.hinted={hints.move == :respell(option.word)}
     class.picked={game.picked == option.at}
     aria-label={if option.is_locked { "{option.word}, locked by a bend" } else { option.word }}
+    disabled={measuring.is_out}
     on.click={game.attempt(:respell(option.word))}
   >
     <Spelling word={option.word} changed={option.at}/>

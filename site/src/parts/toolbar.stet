@@ -5,6 +5,7 @@ import ../rules/grid { Direction }
 import ../rules/journey { Journey }
 import ../state/game
 import ../state/hands
+import ../state/measuring
 
 pub view Toolbar(trip: Journey) {
   <div class="toolbar">
@@ -15,10 +16,10 @@ pub view Toolbar(trip: Journey) {
       <SlideButton direction={:right}><Icon name={icons.arrow_right}/></SlideButton>
     </div>
     <div class="group">
-      <button aria-label="Undo" disabled={not game.can_undo} on.click={game.undo()}>
+      <button aria-label="Undo" disabled={not hands.can_undo} on.click={hands.undo()}>
         <Icon name={icons.undo_2}/><span class="wide-only">"Undo"</span>
       </button>
-      <button aria-label="Start over" disabled={trip.moves.is_empty()} on.click={game.start_over()}>
+      <button aria-label="Start over" disabled={trip.moves.is_empty() or measuring.is_out} on.click={game.start_over()}>
         <Icon name={icons.skip_back}/><span class="wide-only">"Start over"</span>
       </button>
       <HintButton/>
@@ -42,6 +43,7 @@ view HintButton() {
   <button
     class="hint"
     aria-label={if hints.move is none { "Hint" } else { "Do it" }}
+    disabled={measuring.is_out}
     aria-busy={hints.ask.running}
     data-allow-double-press=""
     on.click={if hints.move is some(move) { game.attempt(move) } else { hints.ask() }}

@@ -1,5 +1,5 @@
 // Where to draw the letters, at rest or partway through a move.
-import ../rules/grid { Turn }
+import ../rules/grid { Square, Turn }
 import ../rules/journey { Journey, Step }
 import ../rules/load { Load, Move }
 import ./canvas { Point, middle_of }
@@ -11,6 +11,10 @@ pub data Sprite { word: Text, points: List<Point> }
 
 pub fn at_rest(load: Load) -> Sprite {
   Sprite { word: load.word, points: load.squares.map(middle_of) }
+}
+
+pub fn without_letters(squares: [Square]) -> Sprite {
+  Sprite { word: "", points: squares.map(middle_of) }
 }
 
 pub fn during(step: Step, progress: F64) -> Sprite {

@@ -32,3 +32,4 @@ text {
 .button { fill: #fffc; }
 
 .picked { fill: #ffffff80; stroke: #1560bd; stroke-width: 4; }
+.faint { opacity: 0.4; }

@@ -3,14 +3,12 @@ import ../rules/pose { End }
 import ../rules/words
 import ./canvas { Point, line_through }
 
-pub view Word(word: Str, points: [Point], picked: Int? = none) {
-  [first, second, ..] = points else return
-  [.., next_to_last, last] = points else return
+pub view Word(word: Str, points: [Point], picked: Int? = none, is_put_down: Bool = false) {
+  [_, second, ..] = points else return
 
-  <g class="word">
+  <g class="word" class.faint={is_put_down}>
     <path class="shadow" d={line_through(points)}/>
-    <Mover end={:first} letter={first} neighbor={second}/>
-    <Mover end={:last} letter={last} neighbor={next_to_last}/>
+    if not is_put_down { <Movers points={points}/> }
     <path class="beam" d={line_through(points)}/>
     <g>
       for at, point in points key at {
@@ -48,6 +46,14 @@ view Tile(letter: u8, degrees: F64, is_hinge: Bool) {
     }
     <text>"{Char(letter)}"</text>
   </g>
+}
+
+pub view Movers(points: [Point]) {
+  [first, second, ..] = points else return
+  [.., next_to_last, last] = points else return
+
+  <Mover end={:first} letter={first} neighbor={second}/>
+  <Mover end={:last} letter={last} neighbor={next_to_last}/>
 }
 
 // A mover is drawn to the right of their letter, facing it, and then turned into place.

@@ -74,6 +74,8 @@ pub fn pick(at: Int) {
 
 pub fn say(remark: Remark) { @complaint = remark }
 
+pub fn show_bump(square: Square) { @bump = Bump { number: (@bump?.number else 0) + 1, square } }
+
 // Returns false if the hint is out of date, because another tab has played on.
 pub fn note_hint() -> Bool {
   @had_hint = true
@@ -136,7 +138,7 @@ fn catch_up() {
   forget_refusal()
 }
 
-fn forget_refusal() {
+pub fn forget_refusal() {
   @complaint = none
   @bump = none
 }
@@ -144,11 +146,9 @@ fn forget_refusal() {
 fn complain(move: Move, refusal: Refusal) {
   load = @trip?.load() else return
   @complaint = remarks.on_refusal(load.word, move, refusal)
-  square = match refusal {
+  show_bump(match refusal {
     :blocked(obstacle) => obstacle.square()
     :not_a_hinge(at) | :bent_vowel(at) => load.squares[at]
     :not_one_letter | :unknown_word => return
-  }
-
-  @bump = Bump { number: (@bump?.number else 0) + 1, square }
+  })
 }

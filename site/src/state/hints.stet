@@ -3,14 +3,16 @@ import worker
 import ../rules/load { Load, Move }
 import ../rules/route { Route }
 import ./game
+import ./measuring
 import ./remarks { Remark }
 
 var known_route: Route? = none
 
-// A hint shows for as long as the word lies as it did when the player asked.
+// A hint shows for as long as the word lies as it did when the player asked, except while the
+// yardstick is out.
 var asked_about: Load? = none
 
-live advice: List<Move> = if game.trip?.load() == @asked_about { moves_ahead() } else { [] }
+live advice: List<Move> = if game.trip?.load() == @asked_about and not measuring.is_out { moves_ahead() } else { [] }
 
 pub live move: Move? = @advice.first()
 
@@ -36,7 +38,7 @@ pub action ask() {
   }
 
   // The player may have moved on while the solver was thinking.
-  if game.trip != trip { return }
+  if game.trip != trip or measuring.is_out { return }
   if game.note_hint() { @asked_about = load }
 }
 

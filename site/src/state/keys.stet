@@ -4,8 +4,9 @@ import ../rules/grid { Direction, Turn }
 import ../rules/pose { End }
 import ./game
 import ./hands
+import ./measuring
 
-pub type Action = slide(Direction) | swing(End, Turn) | undo
+pub type Action = slide(Direction) | swing(End, Turn) | undo | measure | mark | put_away
 
 pub const commands: List<Command<Action>> = [
   Command { id: :slide(:left), label: "Slide left", keys: "left" },
@@ -25,6 +26,9 @@ pub const commands: List<Command<Action>> = [
   },
   Command { id: :swing(:last, :clockwise), label: "Swing Zoe's end clockwise", keys: "." },
   Command { id: :undo, label: "Undo", keys: "mod+z" },
+  Command { id: :measure, label: "Measure up", keys: "=" },
+  Command { id: :mark, label: "Mark or unmark the yardstick's picked square", keys: "/" },
+  Command { id: :put_away, label: "Put the yardstick away", keys: "escape" },
 ]
 
 var listener = shortcuts.Listener()
@@ -35,7 +39,10 @@ pub fn press(event: KeyEvent) {
   match @listener.press(event, commands) else return type_character(event) {
     :slide(direction) => hands.carry(:slide(direction))
     :swing(end, turn) => hands.swing_at_picked(end, turn)
-    :undo => game.undo()
+    :undo => hands.undo()
+    :measure => measuring.take_out_or_put_away()
+    :mark => hands.mark_picked()
+    :put_away => measuring.put_away()
   }
 }
 

@@ -1,10 +1,11 @@
-// Dragging and tapping the word.
+// Dragging and tapping the word, or the yardstick.
 import ../picture/canvas { Point }
 import ../rules/grid { Square }
 import ../rules/pose { End, Swing }
 import ./game
 import ./gestures { Piece }
 import ./hands
+import ./measuring
 import ./remarks
 
 pub type Grip = letter(Int) | mover(End)
@@ -75,11 +76,11 @@ pub fn release(id: Int) {
   held = copy @drag else return
   if held.id != id { return }
   match held.grip {
-    :letter(at) => if not held.has_moved { game.pick(at) }
+    :letter(at) => if not held.has_moved { hands.tap(at) }
     :mover(end) => if @aim is some(swing) {
       hands.carry(:swing(swing))
     } else {
-      game.say(remarks.on_being_tugged(end))
+      game.say(remarks.on_being_tugged(end, measuring.is_out))
     }
   }
 

@@ -2,10 +2,12 @@
 import ../picture/furniture
 import ../rules/assignment { Assignment }
 import ../rules/floors
+import ../rules/hallway { Hallway }
 import ../rules/journey { Journey }
 import ../rules/load { Load, Move, Refusal }
-import ../rules/pose { End }
+import ../rules/pose { Carry, End, Obstacle }
 import ../rules/words
+import ../rules/yardstick { Yardstick }
 
 pub data Remark { speaker: End, text: Text }
 
@@ -43,10 +45,14 @@ pub const nothing_picked = Remark {
   text: "Which letter? Click one, or press its number.",
 }
 
-pub fn on_being_tugged(speaker: End) -> Remark {
+pub fn on_being_tugged(speaker: End, has_yardstick: Bool) -> Remark {
   Remark {
     speaker,
-    text: "Drag me round a vowel to swing my end. To slide the word, drag a letter.",
+    text: if has_yardstick {
+      "Drag me round a mark to swing my end. To slide the yardstick, drag a square."
+    } else {
+      "Drag me round a vowel to swing my end. To slide the word, drag a letter."
+    },
   }
 }
 
@@ -57,10 +63,7 @@ pub fn on_refusal(word: Str, move: Move, refusal: Refusal) -> Remark {
 
 fn reason(word: Str, move: Move, refusal: Refusal) -> Text {
   match refusal {
-    :blocked(:wall(_)) if move is :carry(:swing(_)) => "No room to swing. I'd go through the wall."
-    :blocked(:wall(_)) => "Ow. That's a wall."
-    :blocked(:furniture(square)) => "We can't put it down on {furniture.piece_on(square).label}."
-    :blocked(:itself(_)) => "It won't fold onto itself."
+    :blocked(obstacle) => in_the_way(obstacle, move is :carry(:swing(_)))
     :not_a_hinge(at) if words.is_vowel(word[at]) =>
       "That {Char(word[at])} is on the end, so there's nothing to swing from it."
     :not_a_hinge(at) => "{Char(word[at])} is a consonant. It only bends at a vowel."
@@ -69,6 +72,47 @@ fn reason(word: Str, move: Move, refusal: Refusal) -> Text {
     :not_one_letter => "It has to change by exactly one letter."
     :unknown_word => "That's not one of our words. Try one from the list."
   }
+}
+
+fn in_the_way(obstacle: Obstacle, is_swing: Bool) -> Text {
+  match obstacle {
+    :wall(_) if is_swing => "No room to swing. I'd go through the wall."
+    :wall(_) => "Ow. That's a wall."
+    :furniture(square) => "We can't put it down on {furniture.piece_on(square).label}."
+    :itself(_) => "It won't fold onto itself."
+  }
+}
+
+// What a mover says while the yardstick is out, when there's nothing else to say.
+pub fn on_measuring(hallway: Hallway, stick: Yardstick) -> Remark {
+  if pose.is_on_stairs(hallway, stick.squares) {
+    return Remark { speaker: :last, text: "That would go! Now we need a word that bends like it." }
+  }
+
+  Remark {
+    speaker: :first,
+    text: "Press a square of the yardstick to mark a hinge, and see if it'll reach the stairs.",
+  }
+}
+
+pub const no_square_picked = Remark { speaker: :first, text: "Which square? Press its number key." }
+
+pub const no_spelling = Remark {
+  speaker: :last,
+  text: "A yardstick has no letters. Put it away to change the word.",
+}
+
+// `carry` is none if it's a marking that was refused.
+pub fn on_yardstick_refusal(carry: Carry?, refusal: yardstick.Refusal) -> Remark {
+  speaker: End = if carry is some(:swing(swing)) { swing.end } else { :last }
+  text: Text = match refusal {
+    :blocked(obstacle) => in_the_way(obstacle, carry is some(:swing(_)))
+    :on_the_end(at) => "Square {at + 1} is on the end, so it can't be a hinge."
+    :not_marked(at) => "Square {at + 1} isn't marked. It only bends at a mark."
+    :bent(at) => "It's bent at square {at + 1}. Straighten it before you take that mark off."
+  }
+
+  Remark { speaker, text }
 }
 
 // Describes the first of these moves, and gives away the next word too.

@@ -1,0 +1,38 @@
+// The yardstick's buttons and its marks.
+import icons { Icon }
+import ../rules/journey { Journey }
+import ../state/measuring
+
+pub view Measure(trip: Journey) {
+  <section class="measure" tabindex="-1" aria-label="Measuring up">
+    <div class="buttons">
+      <button disabled={trip.is_delivered()} on.click={measuring.take_out_or_put_away()}>
+        <Icon name={icons.ruler}/>
+        if measuring.is_out { "Put it away" } else { "Measure up" }
+      </button>
+      if not measuring.is_out and not measuring.marks.is_empty() {
+        <button on.click={measuring.clear_marks()}>"Clear marks"</button>
+      }
+    </div>
+    if measuring.is_out or not measuring.marks.is_empty() { <Marks size={trip.load().word.size}/> }
+  </section>
+}
+
+// The yardstick laid out straight. It can only be marked while it's out.
+view Marks(size: Int) {
+  <div class="marks" role="group" aria-label="Marks">
+    for at in 0..size {
+      <button
+        class="plain"
+        class.tip={at == 0 or at == size - 1}
+        aria-label="Hinge at square {at + 1}"
+        aria-pressed={measuring.marks.has(at)}
+        disabled={not measuring.is_out}
+        data-allow-double-press=""
+        on.click={measuring.toggle_mark(at)}
+      >
+        <span>{at + 1}</span>
+      </button>
+    }
+  </div>
+}

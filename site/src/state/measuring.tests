@@ -1,0 +1,118 @@
+import test_tabs { BrowserTab, css }
+import ../helpers {
+  across, carry_beach_upstairs, mark, marks, open, place_of, places, press_all, remark, settle,
+  spelling, yardstick,
+}
+
+with test_tabs
+
+fn measure_up(address: Str) -> BrowserTab {
+  tab = open(address)
+  tab.click("Measure up")
+  tab
+}
+
+test "the yardstick shows that a hinge would go, and delivers nothing" {
+  tab = measure_up("/")
+  expect yardstick(tab) == across(1, 6) and marks(tab) == ""
+  expect tab.count(css(".word.faint")) == 1 and tab.count(css(".yardstick text")) == 0
+  for square in [1, 5] {
+    mark(tab, square)
+    expect remark(tab) == "Zoe: Square {square} is on the end, so it can't be a hinge."
+  }
+
+  mark(tab, 3)
+  expect marks(tab) == "3" and tab.count(css(".yard:nth-of-type(3) .pivot")) == 1
+  press_all(tab, "right right right right right 3 , [ up up up")
+  expect not remark(tab).contains("would go")
+  tab.press("up")
+  expect yardstick(tab) == [(8, 4), (8, 3), (8, 2), (8, 1), (8, 0)] and places(tab) == across(1, 6)
+  expect remark(tab).starts_with("Zoe: That would go!") and tab.count(css(".receipt")) == 0
+  tab.press("down")
+  expect yardstick(tab)[0] == (8, 5) and not remark(tab).contains("would go")
+
+  tab.click("Put it away")
+  expect yardstick(tab) == [] and places(tab) == across(1, 6) and tab.count(css(".faint")) == 0
+  expect tab.texts(css(".totals")) == ["0 changes · par 1"] and tab.is_disabled("Undo")
+  tab.click("BEACH")
+
+  // The third letter is still picked, and carrying it upstairs begins by picking it.
+  tab.press("3")
+  carry_beach_upstairs(tab)
+  expect tab.count(css(".receipt .earned")) == 3
+}
+
+test "Undo takes back the yardstick's moves and markings, and then stops" {
+  tab = open("/")
+  press_all(tab, "right = 3 / right right right right , /")
+  bent: List<(Int, Int)> = [(6, 6), (7, 6), (8, 6), (8, 5), (8, 4)]
+  expect marks(tab) == "3" and remark(tab).contains("It's bent at square 3.")
+  tab.press("a")
+  expect spelling(tab) == "BENCH" and remark(tab).contains("A yardstick has no letters.")
+  tab.press("2")
+  for key in ["[", "]", ",", "."] {
+    tab.press(key)
+    expect yardstick(tab) == bent and remark(tab).contains("Square 2 isn't marked.")
+  }
+
+  for _ in 0..5 { tab.click("Undo") }
+  expect yardstick(tab) == across(2, 6) and marks(tab) == "3"
+  tab.click("Undo")
+  expect marks(tab) == "" and tab.is_disabled("Undo")
+  tab.press("ctrl+z")
+  expect yardstick(tab) == across(2, 6) and places(tab) == across(2, 6)
+
+  tab.press("escape")
+  tab.click("Undo")
+  expect yardstick(tab) == [] and places(tab) == across(1, 6)
+}
+
+test "a mover says what's in the yardstick's way" {
+  tab = measure_up("/")
+  press_all(tab, "left left")
+  expect remark(tab) == "Zoe: Ow. That's a wall." and place_of(tab, css(".bump")) == (-1, 6)
+  tab.press("up")
+  expect remark(tab) == "Zoe: We can't put it down on the fern."
+  tab.press("/")
+  expect remark(tab) == "Alf: Which square? Press its number key."
+  press_all(tab, "3 / [")
+  expect remark(tab) == "Alf: No room to swing. I'd go through the wall."
+  tab.press("escape")
+  expect tab.count(css(".bump")) == 0 and remark(tab).starts_with("Alf: This BENCH")
+}
+
+test "the yardstick has handles at its marks, and none at the word's vowels" {
+  tab = measure_up("/")
+  press_all(tab, "right right right right right")
+  settle()
+  expect tab.count(css(".handle")) == 0
+  mark(tab, 3)
+  expect tab.count(css(".handle")) == 3
+  tab.hover("Swing Zoe counterclockwise around square 3")
+  expect tab.count(css(".ghost-word rect")) == 2 and tab.count(css(".ghost-word text")) == 0
+  tab.click("Swing Zoe counterclockwise around square 3")
+  expect yardstick(tab)[4] == (8, 4) and places(tab) == across(1, 6)
+}
+
+test "spelling changes, Hint and Start over are off while it's out" {
+  tab = open("/")
+  tab.press("right")
+  tab.click("Hint")
+  settle()
+  tab.click("Measure up")
+  expect ["BEACH", "Hint", "Start over"].all(name => tab.is_disabled(name))
+  expect tab.count(css(".hinted")) == 0 and not tab.is_visible("Clear marks")
+  tab.click("Put it away")
+  expect ["BEACH", "Do it", "Start over"].all(name => tab.is_enabled(name))
+}
+
+test "a hint that arrives while the yardstick is out is dropped, and costs no star" {
+  tab = open("/")
+  tab.click("Hint")
+  tab.press("=")
+  settle()
+  tab.press("escape")
+  tab.click("BEACH")
+  carry_beach_upstairs(tab)
+  expect tab.count(css(".receipt .earned")) == 3
+}
