@@ -1,5 +1,7 @@
 import test_tabs { BrowserTab, css }
-import ../helpers { across, open, place_of, places, press_all, remark, settle, spelling }
+import ../helpers {
+  across, mark, marks, open, place_of, places, press_all, remark, settle, spelling, yardstick,
+}
 
 with test_tabs
 
@@ -189,4 +191,46 @@ test "Alf is drawn at the first letter, and Zoe at the last" {
   tab = open("/")
   expect tab.attribute(css(".mover.first"), "transform")?.starts_with("translate(60 360) ") == true
   expect tab.attribute(css(".mover.last"), "transform")?.starts_with("translate(300 360) ") == true
+}
+
+test "a pointer marks, slides and swings the yardstick, and leaves the word where it is" {
+  tab = open("/")
+  tab.click("Measure up")
+  hold(tab, 3.0, 6.0)
+  tab.pointer_up()
+  hold(tab, 2.0, 6.0)
+  point_at(tab, 7.0, 6.0)
+  tab.pointer_up()
+  expect yardstick(tab) == across(6, 6) and marks(tab) == "3"
+  hold(tab, 5.2, 6.0)
+  point_at(tab, 8.0, 8.2)
+  tab.pointer_up()
+  expect yardstick(tab) == [(8, 8), (8, 7), (8, 6), (9, 6), (10, 6)]
+  expect places(tab) == across(1, 6)
+}
+
+test "so does a finger" {
+  tab = open("/")
+  tab.tap("Measure up")
+  tab.finger_down(board, 180.0, 360.0)
+  tab.finger_up()
+  tab.finger_down(board, 120.0, 360.0)
+  tab.finger_move(board, 420.0, 360.0)
+  tab.finger_up()
+  settle()
+  tab.tap("Swing Zoe counterclockwise around square 3")
+  expect yardstick(tab) == [(6, 6), (7, 6), (8, 6), (8, 5), (8, 4)] and marks(tab) == "3"
+  expect places(tab) == across(1, 6)
+}
+
+test "a drag that began on the yardstick doesn't go on to move the word" {
+  tab = open("/")
+  tab.click("Measure up")
+  mark(tab, 3)
+  hold(tab, 2.0, 6.0)
+  point_at(tab, 4.0, 6.0)
+  tab.press("escape")
+  point_at(tab, 6.0, 6.0)
+  tab.pointer_up()
+  expect yardstick(tab) == [] and places(tab) == across(1, 6)
 }

@@ -1,7 +1,8 @@
+import random
 import test_tabs { BrowserTab, css }
 import ../helpers {
-  across, carry_beach_upstairs, mark, marks, open, place_of, places, press_all, remark, settle,
-  spelling, yardstick,
+  across, carry_beach_upstairs, go_to_floor, mark, marks, open, place_of, places, press_all, remark,
+  settle, spelling, yardstick,
 }
 
 with test_tabs
@@ -113,6 +114,104 @@ test "a hint that arrives while the yardstick is out is dropped, and costs no st
   settle()
   tab.press("escape")
   tab.click("BEACH")
+  carry_beach_upstairs(tab)
+  expect tab.count(css(".receipt .earned")) == 3
+}
+
+test "marks last through moves, Undo and Start over, and a bend adds its own" {
+  tab = open("/")
+  press_all(tab, "= 4 / escape right ctrl+z right")
+  tab.click("Start over")
+  expect marks(tab) == "4" and tab.is_disabled("Hinge at square 4")
+  press_all(tab, "2 ] =")
+  expect marks(tab) == "2 4" and yardstick(tab) == places(tab) and tab.is_disabled("Undo")
+  press_all(tab, "escape ctrl+z")
+  expect marks(tab) == "2 4"
+}
+
+test "Clear marks, a delivery, a change of job and a reload each remove the marks" {
+  (tab, other) = (open("/"), open("/"))
+  press_all(tab, "= 4 / escape")
+  expect marks(tab) == "4"
+  match each(0..5) {
+    0 => tab.click("Clear marks")
+    1 => tab.reload()
+    2 => {
+      tab.press("=")
+      go_to_floor(tab, 2)
+      expect yardstick(tab) == [] and marks(tab) == ""
+      tab.back()
+    }
+    way => {
+      carrier = if way == 3 { tab } else { other }
+      carrier.click("BEACH")
+      carry_beach_upstairs(carrier)
+      tab.click("Carry it again")
+    }
+  }
+
+  settle()
+  expect yardstick(tab) == [] and not tab.is_visible("Clear marks")
+  tab.click("Measure up")
+  expect yardstick(tab) == across(1, 6) and marks(tab) == ""
+}
+
+test "it can't come out while the delivery's last move is being drawn" {
+  tab = open("/")
+  press_all(tab, "right right right right right 3 a , [ up up up up =")
+  expect tab.is_disabled("Measure up") and tab.count(css(".yardstick")) == 0
+}
+
+test "another tab sees no measuring, and its move puts the yardstick away" {
+  (first, second) = (measure_up("/"), open("/"))
+  untouched = second.screen()
+  mark(first, 3)
+  press_all(first, "right right")
+  expect yardstick(first) == across(3, 6) and second.screen() == untouched
+  second.press("right")
+  expect yardstick(first) == [] and places(first) == across(2, 6) and marks(first) == "3"
+}
+
+test "it stays out through another tab's hint, or its moves in another job" {
+  (first, second) = (measure_up("/"), open("/"))
+  first.press("right")
+  second.click("Hint")
+  settle()
+  go_to_floor(second, 2)
+  second.click("CLICK")
+  expect yardstick(first) == across(2, 6)
+}
+
+test "Escape closes a dialog, and leaves the yardstick out" {
+  tab = measure_up("/")
+  tab.click("How to play")
+  tab.press("escape")
+  expect tab.count(css("dialog")) == 0 and yardstick(tab) == across(1, 6)
+}
+
+test "whatever is done with the yardstick, the journey, its Undo and its stars stay as they were" {
+  set_time_limit(120s)
+  var rng = random.new(each(1..=6))
+  has_started_over = rng.chance(0.5)
+  tab = open("/")
+  press_all(tab, "right right right right right 3 a ,")
+  bent = places(tab)
+  if has_started_over { tab.click("Start over") }
+  (squares, stored) = (places(tab), tab.stored(:local, "carry-the-word-ladder"))
+
+  keys = "left right right up down [ ] , . / / 1 2 3 4 e n ctrl+z ctrl+z".words().list()
+  for _ in 0..3 {
+    tab.press("=")
+    for _ in 0..25 { tab.press(keys[rng.below(keys.size)]) }
+    tab.press("escape")
+    expect places(tab) == squares and tab.stored(:local, "carry-the-word-ladder") == stored
+  }
+
+  if has_started_over { tab.click("Undo") }
+  expect spelling(tab) == "BEACH" and places(tab) == bent
+  tab.click("Undo")
+  expect places(tab) == across(6, 6)
+  tab.press("1")
   carry_beach_upstairs(tab)
   expect tab.count(css(".receipt .earned")) == 3
 }
