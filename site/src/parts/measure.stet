@@ -1,7 +1,9 @@
-// The yardstick's buttons and its marks.
+// The yardstick's buttons and its marks, and the words that have those hinges.
 import icons { Icon }
 import ../rules/journey { Journey }
+import ../state/findings
 import ../state/measuring
+import ./nearest_words { NearestWords }
 
 pub view Measure(trip: Journey) {
   <section class="measure" tabindex="-1" aria-label="Measuring up">
@@ -15,6 +17,9 @@ pub view Measure(trip: Journey) {
       }
     </div>
     if measuring.is_out or not measuring.marks.is_empty() { <Marks size={trip.load().word.size}/> }
+    if findings.finding is some(finding) {
+      <NearestWords finding={finding} word={trip.load().word}/>
+    }
   </section>
 }
 
