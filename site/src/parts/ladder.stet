@@ -1,10 +1,16 @@
-// The words that the load has been, as the rungs of a ladder.
+// The words that the load has been or could be, as the rungs of a ladder.
 import ../rules/journey { Rung }
 import ../rules/words
 import ./speller { Spelling }
 
 // The current rung is the last one that had been reached after `moves_made`.
-pub view Ladder(rungs: [Rung], moves_made: Int, can_choose: Bool = false, on.choose: Int) {
+pub view Ladder(
+  rungs: [Rung],
+  moves_made: Int,
+  label: Str = "The words so far",
+  can_choose: Bool = false,
+  on.choose: Int,
+) {
   live current = rungs.find_last_where(rung => rung.moves_made <= moves_made)
 
   // The list keeps up with the replay.
@@ -16,11 +22,11 @@ pub view Ladder(rungs: [Rung], moves_made: Int, can_choose: Bool = false, on.cho
     Window.scroll_into_view("current-rung")
   }
 
-  <ol class="ladder" class.tall={can_choose} aria-label="The words so far">
+  <ol class="ladder" class.tall={can_choose} aria-label={label}>
     for i, rung in rungs key i {
       changed = if i == 0 { none } else { words.changed_position(rungs[i - 1].word, rung.word) }
       <li
-        id={if i == @current { "current-rung" }}
+        id={if can_choose and i == @current { "current-rung" }}
         aria-current={if i == @current { "step" }}
         class.ahead={rung.moves_made > moves_made}
       >

@@ -1,5 +1,7 @@
 .measure { display: grid; gap: 0.5rem; outline: none; }
-.buttons { display: flex; flex-wrap: wrap; gap: 0.375rem; }
+.buttons { display: flex; flex-wrap: wrap; gap: 0.375rem 0.5rem; align-items: center; }
+small { color: #a9bdd1; }
+.way:empty { margin-top: -0.5rem; }
 .buttons button { min-height: 2.5rem; background: #213b56; }
 .buttons button:enabled:hover { background: #2f5277; }
 

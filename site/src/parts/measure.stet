@@ -1,8 +1,9 @@
 // The yardstick's buttons and its marks, and the words that have those hinges.
 import icons { Icon }
-import ../rules/journey { Journey }
+import ../rules/journey { Journey, Rung }
 import ../state/findings
 import ../state/measuring
+import ./ladder { Ladder }
 import ./nearest_words { NearestWords }
 
 pub view Measure(trip: Journey) {
@@ -20,6 +21,23 @@ pub view Measure(trip: Journey) {
     if findings.finding is some(finding) {
       <NearestWords finding={finding} word={trip.load().word}/>
     }
+    if findings.can_show_way {
+      <div class="buttons">
+        <button aria-describedby="cost-of-way" on.click={findings.show_way()}>
+          <Icon name={icons.lightbulb}/>"Show the way"
+        </button>
+        <small id="cost-of-way">"Counts as a hint"</small>
+      </div>
+    }
+    <div class="way" aria-live="polite">
+      if findings.shown_way is some(way) {
+        <Ladder
+          rungs={List.filled_by(way.words.size, i => Rung { word: way.words[i], moves_made: i })}
+          moves_made={way.reached}
+          label="The way there"
+        />
+      }
+    </div>
   </section>
 }
 

@@ -25,7 +25,9 @@ pub view NearestWords(finding: Finding, word: Str) {
 
 view Names(all: [Text]) {
   for i, name in all[..min(all.size, most_named)] key i {
-    if i > 0 { if i == all.size - 1 { " or " } else { ", " } }
+    if i > 0 {
+      if i == all.size - 1 { " or " } else { ", " }
+    }
     <Spelling word={name} changed={none}/>
   }
   if all.size > most_named { " or {all.size - most_named} more" }

@@ -25,9 +25,7 @@ pub view Play(trip: Journey) {
       <Toolbar trip={trip}/>
     </section>
     <aside class="clipboard">
-      <Speech
-        remark={game.complaint else hints.remark else @small_talk}
-      />
+      <Speech remark={game.complaint else hints.remark else @small_talk}/>
       <Measure trip={trip}/>
       <Speller load={trip.load()}/>
       <section class="so-far">

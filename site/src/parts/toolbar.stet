@@ -19,7 +19,11 @@ pub view Toolbar(trip: Journey) {
       <button aria-label="Undo" disabled={not hands.can_undo} on.click={hands.undo()}>
         <Icon name={icons.undo_2}/><span class="wide-only">"Undo"</span>
       </button>
-      <button aria-label="Start over" disabled={trip.moves.is_empty() or measuring.is_out} on.click={game.start_over()}>
+      <button
+        aria-label="Start over"
+        disabled={trip.moves.is_empty() or measuring.is_out}
+        on.click={game.start_over()}
+      >
         <Icon name={icons.skip_back}/><span class="wide-only">"Start over"</span>
       </button>
       <HintButton/>

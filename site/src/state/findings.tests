@@ -1,5 +1,10 @@
+import json
 import test_tabs { BrowserTab, css }
-import ../helpers { go_to_floor, mark, marks, open, places, press_all, settle, spelling, yardstick }
+import ../helpers {
+  carry_beach_upstairs, go_to_floor, mark, marks, open, places, press_all, settle, spelling,
+  yardstick,
+}
+import ../rules/logbook { Attempt, Logbook }
 
 with test_tabs
 
@@ -34,7 +39,7 @@ test "they follow the word through changes, Undo and Start over" {
   tab.click("LIMPS")
   expect nearest(tab) == "1 change to LIMES."
   tab.click("LIMES")
-  expect nearest(tab) == "LIMES already has those hinges."
+  expect nearest(tab) == "LIMES already has those hinges." and not tab.is_visible("Show the way")
   tab.click("Start over")
   expect nearest(tab) == "2 changes to DAMES or LIMES."
 }
@@ -46,6 +51,7 @@ test "three are named at most, and there may be none to reach" {
   expect marks(tab) == "" and nearest(tab) == ""
   press_all(tab, "= 2 / 4 /")
   expect nearest(tab) == "No word with those hinges can be reached."
+  expect not tab.is_visible("Show the way")
 }
 
 test "it's the word's bends that count, and a straightened word's number is given if it's fewer" {
@@ -68,4 +74,92 @@ test "only a straightened word may be able to get there" {
   expect marks(tab) == "3" and spelling(tab) == "BOXES"
   expect nearest(tab)
     == "No word with those hinges can be reached as BOXES lies. It's 4 changes if you straighten BOXES."
+  expect not tab.is_visible("Show the way")
+}
+
+fn way(tab: BrowserTab) -> Text { tab.texts(css(".way li")).join(" ") }
+
+fn stars(tab: BrowserTab) -> List<Text> { tab.texts(css(".receipt li:has(.earned)")) }
+
+test "Show the way lists a ladder and changes no letter, and its star stays lost after a reload" {
+  tab = marked(4, [4])
+  tab.click("Put it away")
+  tab.click("Show the way")
+  expect way(tab) == "LAMPS DAMPS DAMES" and spelling(tab) == "LAMPS"
+  tab.click("DAMPS")
+  expect way(tab) == "LAMPS DAMPS DAMES" and tab.texts(css(".way [aria-current]")) == ["DAMPS"]
+  tab.reload()
+  expect spelling(tab) == "DAMPS" and way(tab) == "" and marks(tab) == ""
+  tab.click("DAMES")
+  press_all(tab, "2 [ left 4 , down down [ 2 , right right right right")
+  settle()
+  expect stars(tab) == ["Delivered", "At par"]
+}
+
+test "the ladder stays up while it's followed, and through slides and the yardstick's moves" {
+  tab = marked(4, [4])
+  tab.click("Show the way")
+  for keys in "up,4 .,escape,up,ctrl+z,1 d,=,escape,4 x,e,up".split(',') {
+    press_all(tab, keys)
+    expect way(tab) == "LAMPS DAMPS DAMES"
+  }
+
+  expect spelling(tab) == "DAMES"
+}
+
+test "the ladder goes at any other change to the word or the marks, and doesn't come back" {
+  tab = marked(4, [4])
+  press_all(tab, "escape up")
+  tab.click("Show the way")
+  expect way(tab) == "LAMPS DAMPS DAMES"
+  match each(0..7) {
+    0 => tab.click("LIMPS")
+    1 => press_all(tab, "2 [")
+    2 => press_all(tab, "= 3 /")
+    3 => tab.click("Clear marks")
+    4 => tab.click("Start over")
+    5 => press_all(tab, "1 d l")
+    else => press_all(tab, "1 d ctrl+z")
+  }
+
+  expect way(tab) == ""
+  tab.press("ctrl+z")
+  expect way(tab) == "" and spelling(tab) is "LAMPS" | "DAMPS"
+}
+
+test "Show the way costs its star through Start over, Undo and other tabs, just as a hint does" {
+  (tab, other) = (marked(1, [3]), open("/"))
+  press_all(tab, "escape right")
+  tab.click("Show the way")
+  (carrier, is_forgotten) = match each(0..4) {
+    0 => (other, false)
+    1 => {
+      tab.click("Undo")
+      (tab, false)
+    }
+    2 => {
+      tab.click("Start over")
+      tab.click("Undo")
+      (tab, false)
+    }
+    else => {
+      other.click("Start over")
+      expect way(tab) == ""
+      (tab, true)
+    }
+  }
+
+  carrier.click("BEACH")
+  carry_beach_upstairs(carrier)
+  expect stars(tab).has("Delivered") and stars(tab).has("No hints") == is_forgotten
+}
+
+test "a tab that slept through another's moves catches up, and shows no ladder for free" {
+  tab = marked(1, [3])
+  newer = Logbook { attempts: [Attempt { job: :floor(1), moves: [:carry(:slide(:right))] }] }
+  tab.store(:local, "carry-the-word-ladder", json.encode(newer), is_heard: false)
+  tab.click("Show the way")
+  expect yardstick(tab) == [] and places(tab)[0] == (2, 6) and way(tab) == ""
+  tab.click("Show the way")
+  expect way(tab) == "BENCH BEACH"
 }

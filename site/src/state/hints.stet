@@ -12,7 +12,11 @@ var known_route: Route? = none
 // yardstick is out.
 var asked_about: Load? = none
 
-live advice: List<Move> = if game.trip?.load() == @asked_about and not measuring.is_out { moves_ahead() } else { [] }
+live advice: List<Move> = if game.trip?.load() == @asked_about and not measuring.is_out {
+  moves_ahead()
+} else {
+  []
+}
 
 pub live move: Move? = @advice.first()
 
