@@ -67,6 +67,16 @@ test "the help opens, lists the keys, and closes" {
   expect not tab.is_visible("Swing Zoe's end clockwise")
 }
 
+test "the help explains measuring up, and Alf suggests it on the third floor" {
+  tab = open("/?floor=3")
+  expect remark(tab).starts_with("Alf: ") and remark(tab).contains("Measure up")
+  tab.click("How to play")
+  tab.click("Keys")
+  for phrase in ["lays a yardstick on the word", "counts as a hint", "Put the yardstick away"] {
+    expect tab.has_text(css("dialog"), phrase)
+  }
+}
+
 test "Undo also takes back Start over, until another move is made" {
   tab = open("/")
   press_all(tab, "right 3 a")
@@ -96,6 +106,25 @@ test "a phone on its side shows the whole hallway and its buttons" {
     box = tab.bounding_box(target)
     expect box.y + box.height <= 390.0
   }
+}
+
+test "measuring fits a phone either way up, and leaves the hallway clear" {
+  set_time_limit(120s)
+  (width, height) = each((340, 700), (390, 750), (667, 330), (844, 390))
+  tab = open("/?floor=3")
+  tab.resize(width, height)
+  press_all(tab, "= 2 / 4 /")
+
+  // The marks and the nearest words show with the hallway, before any scrolling.
+  for target in [css(".board"), "Put it away", css(".marks"), css(".nearest")] {
+    box = tab.bounding_box(target)
+    expect box.y >= 0.0 and box.y + box.height <= F64(height)
+  }
+
+  tab.click("Show the way")
+  expect tab.count(css(".way li")) == 10
+  expect not tab.bounding_box(css(".measure")).overlaps(tab.bounding_box(css(".board")))
+  expect not tab.overflows_horizontally(css("html, .clipboard"))
 }
 
 test "a player who presses things at random can't break the page" {

@@ -6,3 +6,8 @@ h2 { font: 700 1.25rem var(--font-letters); }
 .lessons svg { display: block; width: 100%; max-height: 9rem; border-radius: 0.5rem; background: #dcb584; }
 .lessons h3 { margin: 0.6rem 0 0.2rem; color: var(--brass); }
 .lessons p { margin: 0; font-size: 0.9rem; }
+
+/* The last lesson's words stand beside its picture, if there's room. */
+.measuring { display: grid; gap: 0.4rem; align-content: start; }
+.measuring h3 { margin: 0; }
+@media (min-width: 46rem) { .measuring { grid-column: span 2; } }

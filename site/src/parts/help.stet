@@ -2,6 +2,7 @@ import icons { Icon }
 import widgets/dialog
 import widgets/shortcuts
 import ../picture/canvas { Point }
+import ../picture/folding_rule { FoldingRule }
 import ../picture/word { Word }
 import ../state/keys
 
@@ -24,11 +25,12 @@ pub view Help(on.close) {
       <Lesson title="Change" word="CHEAT" bend={3}>
         "Change one letter to make another word, with other hinges. A bent vowel can't become a consonant."
       </Lesson>
+      <MeasuringLesson/>
     </div>
-    <p>"Par is the fewest changes that will do. Slides, swings and Undo are free."</p>
+    <p>"Par is the fewest changes that will do. Slides, swings, Undo and measuring are free."</p>
     <details>
       <summary>"Keys"</summary>
-      <p>"Press 1 to 7 to pick a letter. Then type its replacement, or swing an end around it."</p>
+      <p>"Press 1 to 7 to pick a letter. Then type its replacement, or swing an end around it. The same keys pick a square of the yardstick."</p>
       <shortcuts.Sheet commands={keys.commands}/>
     </details>
   </dialog.Dialog>
@@ -41,6 +43,21 @@ view Lesson(title: Str, word: Str, bend: Int?, children: view()) {
     </svg>
     <h3>{title}</h3>
     <p>children()</p>
+  </section>
+}
+
+view MeasuringLesson() {
+  <svg viewBox="-75 -185 390 240" aria-hidden="true">
+    <FoldingRule points={List.filled_by(5, at => place(at, 2))} marks={[2]}/>
+  </svg>
+  <section class="measuring">
+    <h3>"Measure up"</h3>
+    <p>
+      "Not sure which hinges a corner needs? Measure up lays a yardstick on the word. Press its squares to mark hinges, and slide and swing it to see if it would go. Put it away, and the word is where you left it."
+    </p>
+    <p>
+      "While there are marks, you're told the nearest words that have those hinges. Show the way lists the changes to one of them, and counts as a hint."
+    </p>
   </section>
 }
 

@@ -45,7 +45,7 @@ const floors: List<Floor> = [
       """,
   },
   Floor {
-    remark: "Sometimes the change you want is two words away.",
+    remark: "Sometimes the change you want is two words away. Press Measure up to see which hinges we need.",
     drawing: """
       .C.######
       .R.######

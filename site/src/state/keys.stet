@@ -40,8 +40,8 @@ pub fn press(event: KeyEvent) {
     :slide(direction) => hands.carry(:slide(direction))
     :swing(end, turn) => hands.swing_at_picked(end, turn)
     :undo => hands.undo()
-    :measure => measuring.take_out_or_put_away()
-    :mark => hands.mark_picked()
+    :measure => if not event.repeat { measuring.take_out_or_put_away() }
+    :mark => if not event.repeat { hands.mark_picked() }
     :put_away => measuring.put_away()
   }
 }

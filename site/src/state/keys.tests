@@ -1,5 +1,5 @@
 import test_tabs { css }
-import ../helpers { across, open, places, press_all, spelling }
+import ../helpers { across, marks, open, places, press_all, spelling }
 
 with test_tabs
 
@@ -26,4 +26,16 @@ test "the browser's own shortcuts don't change a letter" {
   expect spelling(tab) == "BENCH"
   tab.press("a")
   expect spelling(tab) == "BEACH"
+}
+
+test "a key that's held down takes the yardstick out, or marks it, just once" {
+  tab = open("/")
+  tab.press("3")
+  for key in ["=", "/"] {
+    tab.key_down(key)
+    tab.key_repeat(key)
+    tab.key_up(key)
+  }
+
+  expect tab.is_visible("Put it away") and marks(tab) == "3"
 }

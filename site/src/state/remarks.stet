@@ -91,7 +91,7 @@ pub fn on_measuring(hallway: Hallway, stick: Yardstick) -> Remark {
 
   Remark {
     speaker: :first,
-    text: "Press a square of the yardstick to mark a hinge, and see if it'll reach the stairs.",
+    text: "Press a square to mark a hinge. Can we get it to the stairs?",
   }
 }
 
