@@ -1,26 +1,28 @@
 import random
 
 test "the nearest words are in alphabetical order, whatever other vowels they have" {
-  expect find("BENCH", [], [2]) == Nearest { words: ["BEACH", "BEECH"], way: ["BENCH", "BEACH"] }
-  expect find("LAMPS", [], [3])
+  expect find(Lexicon(5), "BENCH", [], [2])
+    == Nearest { words: ["BEACH", "BEECH"], way: ["BENCH", "BEACH"] }
+  expect find(Lexicon(5), "LAMPS", [], [3])
     == Nearest { words: ["DAMES", "LIMES"], way: ["LAMPS", "DAMPS", "DAMES"] }
 }
 
 test "a word that has the hinges is nearest to itself" {
-  expect Finding.of("LIMES", each([], [1]), [3])
+  expect Finding.of(Lexicon(5), "LIMES", each([], [1]), [3])
     == Finding { as_it_lies: Nearest { words: ["LIMES"], way: ["LIMES"] }, if_straightened: none }
 }
 
 test "some hinges can't be reached, bent or straight" {
-  expect Finding.of("BEDDING", each([], [4]), [1, 3])
+  expect Finding.of(Lexicon(7), "BEDDING", each([], [4]), [1, 3])
     == Finding { as_it_lies: none, if_straightened: none }
 }
 
 test "straightening is mentioned just when it would help" {
-  plates = Finding.of("PLATES", [4], [3])
+  plates = Finding.of(Lexicon(6), "PLATES", [4], [3])
   expect plates.as_it_lies?.changes() == 7 and plates.if_straightened == 3
-  expect Finding.of("BOXES", [3], [2]) == Finding { as_it_lies: none, if_straightened: 4 }
-  bench = Finding.of("BENCH", [1], [2])
+  expect Finding.of(Lexicon(5), "BOXES", [3], [2])
+    == Finding { as_it_lies: none, if_straightened: 4 }
+  bench = Finding.of(Lexicon(5), "BENCH", [1], [2])
   expect bench.as_it_lies?.changes() == 1 and bench.if_straightened is none
 }
 
@@ -71,7 +73,7 @@ test "the search agrees with a slow, plain one, on the words, the ladder and bot
   marks = List.filled_by(size - 2, i => i + 1).filter(_ => rng.chance(0.35))
 
   (bent, straight) = (slowly_find(word, bends, marks), slowly_find(word, [], marks))
-  finding = Finding.of(word, bends, marks)
+  finding = Finding.of(Lexicon(size), word, bends, marks)
   expect finding.as_it_lies == bent
   expect finding.if_straightened
     == if straight?.changes() == bent?.changes() { none } else { straight?.changes() }

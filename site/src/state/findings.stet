@@ -1,10 +1,15 @@
 // What the marks say about the spelling.
+import ../rules/lexicon { Lexicon }
 import ../rules/nearest { Finding }
 import ../rules/way { Way }
 import ./game
 import ./measuring
 
 var latest_way: Way? = none
+
+// The index is made when it's first needed, and kept until the size changes.
+live size = @word.size
+live index = Lexicon(@size)
 
 // The search waits for one of these to change, so a slide doesn't run it again.
 live word: Text = game.trip?.load().word else ""
@@ -14,7 +19,7 @@ live bends: List<Int> = game.trip?.load().bends() else []
 pub live finding: Finding? = if measuring.marks.is_empty() {
   none
 } else {
-  Finding.of(@word, @bends, measuring.marks)
+  Finding.of(@index, @word, @bends, measuring.marks)
 }
 
 pub live can_show_way = (@finding?.as_it_lies?.changes() else 0) > 0
