@@ -30,7 +30,9 @@ pub view Help(on.close) {
     <p>"Par is the fewest changes that will do. Slides, swings, Undo and measuring are free."</p>
     <details>
       <summary>"Keys"</summary>
-      <p>"Press 1 to 7 to pick a letter. Then type its replacement, or swing an end around it. The same keys pick a square of the yardstick."</p>
+      <p>
+        "Press 1 to 7 to pick a letter. Then type its replacement, or swing an end around it. The same keys pick a square of the yardstick."
+      </p>
       <shortcuts.Sheet commands={keys.commands}/>
     </details>
   </dialog.Dialog>

@@ -39,7 +39,11 @@ pub fn bends_at_vowels(word: Str, squares: [Square]) -> Bool {
 
 pub fn Load.is_bent_at(self, at: Int) -> Bool { pose.is_bent_at(@squares, at) }
 
-pub fn Load.bends(self) -> List<Int> { pose.inner_where(@squares, at => @is_bent_at(at)) }
+pub fn Load.bends(self) -> List<Int> {
+  claim every at: Int { result.has(at) == @is_bent_at(at) }
+
+  pose.inner_where(@squares, at => @is_bent_at(at))
+}
 
 pub fn Load.is_on_stairs(self, hallway: Hallway) -> Bool { pose.is_on_stairs(hallway, @squares) }
 

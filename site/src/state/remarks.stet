@@ -89,10 +89,7 @@ pub fn on_measuring(hallway: Hallway, stick: Yardstick) -> Remark {
     return Remark { speaker: :last, text: "That would go! Now we need a word that bends like it." }
   }
 
-  Remark {
-    speaker: :first,
-    text: "Press a square to mark a hinge. Can we get it to the stairs?",
-  }
+  Remark { speaker: :first, text: "Press a square to mark a hinge. Can we get it to the stairs?" }
 }
 
 pub const no_square_picked = Remark { speaker: :first, text: "Which square? Press its number key." }
