@@ -64,10 +64,7 @@ pub fn find(index: Lexicon, word: Str, bends: [Int], marks: [Int]) -> Nearest? {
 
     farthest = ways.keys().filter(reached => ways[reached].size == length)
     prove every reached, way in ways { way.size < length or farthest.has(reached) }
-    if farthest.is_empty() {
-      prove every _, way in ways { way.size < length }
-      return none
-    }
+    if farthest.is_empty() { return none }
 
     if farthest.first_where(reached => has_hinges(reached, marks)) is some(first) {
       return Nearest { words: hinged_words(ways, marks), way: ways[first] }
