@@ -13,6 +13,8 @@ solved in the browser. An odd job's address gives a friend the same hallway.
 | Swing an end | Drag a mover, or press a round button | Pick a vowel with 1 to 7. Then `[` and `]` swing Alf, and `,` and `.` swing Zoe |
 | Change a letter | Choose a word from the list | Pick the letter, and type another |
 | Undo | Undo, which also takes back Start over | Ctrl+Z or ⌘Z |
+| Try hinges on a yardstick | Measure up, and Put it away | `=`, and Escape |
+| Mark a hinge on it | Press its square, in the hallway or beside it | Pick the square with 1 to 7, and press `/` |
 
 It's written in Stet, whose pages are experimental. It has only been tried in Chromium.
 
@@ -97,6 +99,16 @@ The brief left these open.
   trusted for this: each hallway is checked when it's opened, by replaying the solution and by a
   search that's proved to miss no position.
 - **A word is delivered just when every letter is on the stairs,** and no move comes after that.
+- **The yardstick makes just the slides and swings that a word with its hinges could,** and lands
+  where that word would. It's bent only at marks, and its ends are never marked. It comes out with
+  the earlier marks and the word's bends, and any other square can be marked or unmarked unless it's
+  bent.
+- **The number of changes to the nearest words is true.** That many changes, each allowed as the
+  word lies, reach each of them, and no fewer reach any word with those hinges. None that's as near
+  is left out or listed twice, and they're in alphabetical order. "No word can be reached" is true
+  too, and so is the number for a straightened word, which is given just when it's better. Show the
+  way's ladder is a shortest one. That it's the alphabetically first, and that the page asks about
+  the present word and marks, is only tested.
 - **A saved journey resumes as far as the rules allow,** and no further.
 - **The stars** are one for delivering, one for delivering within par, and one for delivering with
   no hint. Working out par, and remembering whether there was a hint, are only tested.
@@ -129,6 +141,10 @@ and say nothing of what the page draws or stores.
 - That following one hint after another ends in a delivery, and that one costs its star through
   Start over, Undo and a reload. The page is compared with a plain model of those, in one tab and in
   two.
+- That measuring leaves the journey, its Undo, its stars and the saved game alone, under random keys
+  and with two tabs. Also when the marks and the ladder go, and that Show the way costs its star.
+- That Show the way's ladder is the first alphabetically. The search is compared with a slow, plain
+  one on 150 random questions.
 - That the drawing keeps to the rules. In each floor's solution, every letter is drawn over just the
   squares that the rules look at, and the replay draws the same.
 - The rest of what's on the screen: dragging, keys, the list of words on offer, changing jobs,
@@ -145,5 +161,6 @@ and say nothing of what the page draws or stores.
 
 The page uses Stet's look, icons, dialog and shortcuts. It leaves out three parts that might have
 fitted. extra/undo keeps copies of a value, but the journey is already its own history, and the
-replay needs its moves. Toasts would cover the hallway, so the movers give the messages.
-extra/zoomable pans on a drag and on the arrow keys, and here those move the word.
+replay needs its moves. The yardstick's Undo needs its moves too, to play them backward. Toasts
+would cover the hallway, so the movers give the messages. extra/zoomable pans on a drag and on the
+arrow keys, and here those move the word.
