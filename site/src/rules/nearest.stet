@@ -23,7 +23,7 @@ pub fn find(index: Lexicon, word: Str, bends: [Int], marks: [Int]) -> Nearest? {
   claim if result is some(found) {
     every named in found.words {
       has_hinges(named, marks) and any ladder: List<Text> {
-        ladder.size == found.way.size and leads(ladder, word, named, bends)
+        ladder.size == found.changes() + 1 and leads(ladder, word, named, bends)
       }
     }
   }
