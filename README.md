@@ -12,6 +12,7 @@ solved in the browser. An odd job's address gives a friend the same hallway.
 | Slide | Drag a letter, or use the arrow buttons | The arrows |
 | Swing an end | Drag a mover, or press a round button | Pick a vowel with 1 to 7. Then `[` and `]` swing Alf, and `,` and `.` swing Zoe |
 | Change a letter | Choose a word from the list | Pick the letter, and type another |
+| Change to a word in a ladder | Press it, in the shown way or in Your ladder | Reach it with Tab, and press Enter or Space |
 | Undo | Undo, which also takes back Start over | Ctrl+Z or ⌘Z |
 | Try hinges on a yardstick | Measure up, and Put it away | `=`, and Escape |
 | Mark a hinge on it | Press its square, in the hallway or beside it | Pick the square with 1 to 7, and press `/` |
@@ -21,6 +22,13 @@ It's written in Stet, whose pages are experimental. It has only been tried in Ch
     stet run --watch    # serves it at http://127.0.0.1:8080
     stet test
     stet prove
+
+## An open question
+
+**Should pressing a far-off word in a ladder make all the changes that lead to it?** It doesn't. The
+request was that pressing any word changes to it, as one spelling change, but the brief says that
+every spelling change alters exactly one letter. So a word that differs in more is refused. The
+movers could go through the words in between, but then one press would count as several changes.
 
 ## The rules
 
@@ -74,6 +82,18 @@ The brief left these open.
   a hint in every way. Nothing else about measuring changes the journey, its Undo or its stars.
 - That ladder stays up while the word follows it or slides, and undoing a slide counts as sliding.
   It goes at any other change to the word or the marks, and whenever Start over forgets its hint.
+
+### Pressing a word in a ladder
+
+- Until delivery, pressing a word in the shown way or in Your ladder changes to it, where the word
+  lies. It never moves a letter off its square, and never counts as a hint.
+- It's a spelling change like any other, so it's off while the yardstick is out, and the shown way
+  stays or goes as above. Going back to an earlier word isn't an Undo, and adds to the count.
+- If the word differs in more than one letter, or would put a consonant in a bend, a mover says so,
+  and nothing changes. The page scrolls to the mover if they're out of sight.
+- Pressing the word that's being carried does nothing, wherever it's listed.
+- After delivery, pressing a word goes to that point in the replay. The nearest words are plain
+  text.
 
 ## What's proved
 
