@@ -20,7 +20,7 @@ pub view Speller(load: Load) {
         <div class="options">
           for option in group { <OptionButton option={option}/> }
           if group.is_empty() {
-            <p class="muted">"None from this word. Try going by way of another."</p>
+            <p class="muted">"None from this word."</p>
           }
         </div>
       </div>

@@ -20,6 +20,13 @@ test "the words on offer are sorted by what they do to the hinges" {
   expect listed(tab, "keeps_hinges") == ["LEACH", "PEACH", "REACH", "TEACH", "BEECH"]
 }
 
+test "when no change adds a hinge, the list says so, and gives no advice" {
+  tab = open("/")
+  expect tab.texts(css(".adds_hinge p")) == []
+  tab.click("BEACH")
+  expect tab.texts(css(".adds_hinge p")) == ["None from this word."]
+}
+
 test "a double click makes one change" {
   tab = open("/")
   tab.double_click("BUNCH")
