@@ -57,6 +57,10 @@ pub fn across(x: Int, y: Int) -> List<(Int, Int)> { List.filled_by(5, at => (x +
 
 pub fn remark(tab: BrowserTab) -> Text { tab.texts(css(".speech p")).join("") }
 
+pub fn way(tab: BrowserTab) -> Text { tab.texts(css(".way li")).join(" ") }
+
+pub fn stars(tab: BrowserTab) -> List<Text> { tab.texts(css(".receipt li:has(.earned)")) }
+
 pub fn press_all(tab: BrowserTab, keys: Str) {
   for key in keys.words() { tab.press(key) }
 }

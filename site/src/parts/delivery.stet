@@ -32,7 +32,7 @@ pub view Delivery(trip: Journey) {
       <Ladder
         rungs={trip.ladder()}
         moves_made={replay.moves_half_shown}
-        can_choose={true}
+        is_replay={true}
         on.choose={replay.go_to(value)}
       />
       <Onward/>

@@ -1,13 +1,14 @@
 .ladder { --wood: #b98a54; display: flex; margin: 0; padding: 0; list-style: none; }
+.ladder button { display: block; width: 100%; text-align: center; cursor: pointer; }
+.ladder button:enabled:hover { background: #ffffff14; }
+.ladder button:disabled { opacity: 0.7; cursor: not-allowed; }
 
 /* During play the ladder lies on its side, and wraps. */
 .ladder:not(.tall) { flex-wrap: wrap; row-gap: 0.5rem; padding-left: 3px; }
 
-.ladder:not(.tall) li {
-  margin: 0 0 0 -3px;
-  padding: 0.2rem 0.55rem;
-  border: 3px solid var(--wood);
-}
+.ladder:not(.tall) li { margin: 0 0 0 -3px; border: 3px solid var(--wood); }
+.ladder:not(.tall) button { min-height: 2.75rem; padding-inline: 0.55rem; }
+.ladder:not(.tall) button:focus-visible { outline-color: var(--ivory); outline-offset: -4px; }
 
 /* Beside the replay it stands up, and scrolls by itself to leave the replay where it is. */
 .tall {
@@ -26,9 +27,8 @@
 
 .tall li { margin: 0; border-bottom: 4px solid var(--wood); transition: background 200ms; }
 .tall li:first-child { border-top: 4px solid var(--wood); }
-.tall button { display: block; width: 100%; padding: 0.3rem; text-align: center; cursor: pointer; }
-.tall button:hover { background: #ffffff14; }
-.ahead button { opacity: 0.55; }
+.tall button { padding: 0.3rem; }
+.tall .ahead button { opacity: 0.55; }
 li[aria-current] { background: #2f5277; }
 
 /* A phone has no room for the receipt between the replay and its words. */

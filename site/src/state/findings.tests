@@ -1,8 +1,8 @@
 import json
 import test_tabs { BrowserTab, css }
 import ../helpers {
-  carry_beach_upstairs, go_to_floor, mark, marks, open, places, press_all, settle, spelling,
-  yardstick,
+  carry_beach_upstairs, go_to_floor, mark, marks, open, places, press_all, settle, spelling, stars,
+  way, yardstick,
 }
 import ../rules/logbook { Attempt, Logbook }
 
@@ -76,10 +76,6 @@ test "only a straightened word may be able to get there" {
     == "No word with those hinges can be reached as BOXES lies. It's 4 changes if you straighten BOXES."
   expect not tab.is_visible("Show the way")
 }
-
-fn way(tab: BrowserTab) -> Text { tab.texts(css(".way li")).join(" ") }
-
-fn stars(tab: BrowserTab) -> List<Text> { tab.texts(css(".receipt li:has(.earned)")) }
 
 test "Show the way lists a ladder and changes no letter, and its star stays lost after a reload" {
   tab = marked(4, [4])

@@ -44,6 +44,13 @@ pub fn type_letter(letter: u8) {
   game.attempt(:respell(words.with_letter(word, at, letter)))
 }
 
+// For a word that's pressed in a ladder. That may be any number of changes away, and the rules
+// refuse it unless it's one.
+pub fn change_to(word: Str) {
+  if game.trip?.load().word == word { return }
+  game.attempt(:respell(word))
+}
+
 fn ask_which() {
   game.say(if measuring.is_out { remarks.no_square_picked } else { remarks.nothing_picked })
 }

@@ -1,0 +1,153 @@
+import json
+import test_tabs { BrowserTab, css }
+import ../helpers {
+  across, carry_beach_upstairs, open, places, press_all, remark, settle, spelling, stars, way,
+}
+import ../rules/logbook { Attempt, Logbook }
+
+with test_tabs
+
+fn in_way(word: Str) -> Text { css(".way button", text: word) }
+
+// A word can be in Your ladder twice, so this goes by its place, counting from 1.
+fn in_ladder(number: Int) -> Text { css(".so-far li:nth-child({number}) button") }
+
+fn your_ladder(tab: BrowserTab) -> Text { tab.texts(css(".so-far li")).join(" ") }
+
+fn totals(tab: BrowserTab) -> Text { tab.texts(css(".totals")).join("") }
+
+fn saved_game(tab: BrowserTab) -> Text? { tab.stored(:local, "carry-the-word-ladder") }
+
+fn shown_way_to_dames() -> BrowserTab {
+  tab = open("/?floor=4")
+  press_all(tab, "= 4 / escape")
+  tab.click("Show the way")
+  expect way(tab) == "LAMPS DAMPS DAMES"
+  tab
+}
+
+test "pressing each word of the shown way follows it, where the word lies" {
+  tab = shown_way_to_dames()
+  squares = places(tab)
+  tab.click(in_way("DAMPS"))
+  expect spelling(tab) == "DAMPS" and places(tab) == squares
+  expect totals(tab) == "1 change · par 2" and way(tab) == "LAMPS DAMPS DAMES"
+  tab.click(in_way("DAMES"))
+  expect your_ladder(tab) == "LAMPS DAMPS DAMES" and totals(tab) == "2 changes · par 2"
+  press_all(tab, "2 [ left 4 , down down [ 2 , right right right right")
+  settle()
+  expect stars(tab) == ["Delivered", "At par"]
+}
+
+test "going back, in either ladder, is another change, and takes the way down" {
+  tab = shown_way_to_dames()
+  tab.click(in_way("DAMPS"))
+  tab.click(each(in_way("LAMPS"), in_ladder(1)))
+  expect spelling(tab) == "LAMPS" and totals(tab) == "2 changes · par 2" and way(tab) == ""
+}
+
+test "the words are off while the yardstick is out, and then keys can reach and press them" {
+  tab = open("/?floor=4")
+  press_all(tab, "= 4 /")
+  tab.click("Show the way")
+  expect tab.is_disabled(in_way("DAMPS")) and tab.is_disabled(in_ladder(1))
+  expect spelling(tab) == "LAMPS"
+  tab.click("Put it away")
+
+  // Tab passes Clear marks, Show the way and LAMPS. The nearest words are plain text.
+  press_all(tab, "tab tab tab tab")
+  expect tab.is_focused(in_way("DAMPS"))
+  tab.press("enter")
+  expect spelling(tab) == "DAMPS" and tab.is_focused(in_way("DAMPS"))
+  press_all(tab, "tab space")
+  expect spelling(tab) == "DAMES"
+}
+
+test "pressing an earlier word keeps the slides since, and one Undo takes it back" {
+  tab = open("/")
+  press_all(tab, "3 a right right")
+  tab.click(in_ladder(1))
+  expect spelling(tab) == "BENCH" and places(tab) == across(3, 6)
+  expect your_ladder(tab) == "BENCH BEACH BENCH" and totals(tab) == "2 changes · par 1"
+
+  before = tab.screen()
+  tab.click(in_ladder(each(1, 3)))
+  expect tab.screen() == before
+  tab.click("Undo")
+  expect spelling(tab) == "BEACH" and places(tab) == across(3, 6)
+  expect totals(tab) == "1 change · par 1"
+}
+
+test "pressing the carried word leaves the way, a hint and the saved game as they are" {
+  tab = shown_way_to_dames()
+  tab.click("Hint")
+  settle()
+  before = (tab.screen(), saved_game(tab))
+  tab.click(each(in_way("LAMPS"), in_ladder(1)))
+  expect (tab.screen(), saved_game(tab)) == before and tab.is_visible("Do it")
+}
+
+test "a bent word stays bent" {
+  tab = open("/?floor=8")
+  tab.click("PLANES")
+  settle()
+  tab.click("Swing Zoe clockwise around letter 5, E")
+  bent = places(tab)
+  tab.click(in_ladder(1))
+  expect spelling(tab) == "PLATES" and places(tab) == bent and bent[5] == (7, 2)
+  expect totals(tab).starts_with("2 changes")
+}
+
+test "a word that differs in two letters is refused, further up the way or back down Your ladder" {
+  tab = shown_way_to_dames()
+  (keys, far_off) = each(("", in_way("DAMES")), ("1 d 4 e", in_ladder(1)))
+  press_all(tab, keys)
+  before = (spelling(tab), places(tab), your_ladder(tab), saved_game(tab))
+  tab.click(far_off)
+  expect remark(tab) == "Zoe: It has to change by exactly one letter."
+  expect (spelling(tab), places(tab), your_ladder(tab), saved_game(tab)) == before
+  expect way(tab) == "LAMPS DAMPS DAMES"
+}
+
+test "so is one that would put a consonant in a bend" {
+  tab = open("/")
+  press_all(tab, "right right right right right 3 a ,")
+  before = (places(tab), saved_game(tab))
+  tab.click(in_ladder(1))
+  expect remark(tab) == "Zoe: It's bent at that A. Straighten it before you put in a consonant."
+  expect spelling(tab) == "BEACH" and (places(tab), saved_game(tab)) == before
+}
+
+test "a pressed word reaches other tabs, the saved game and the replay, and isn't a hint" {
+  (first, second) = (open("/"), open("/"))
+  press_all(first, "3 a e")
+  first.click(in_ladder(2))
+  first.reload()
+  for tab in [first, second] {
+    expect spelling(tab) == "BEACH" and totals(tab) == "3 changes · par 1"
+  }
+
+  carry_beach_upstairs(first)
+  expect stars(first) == ["Delivered", "No hints"]
+  expect first.texts(css(".ladder li")) == ["BENCH", "BEACH", "BEECH", "BEACH"]
+  first.click("Go to word 3, BEECH")
+  expect spelling(first) == "BEECH" and first.is_visible("Move 2 of 14")
+  expect totals(first) == "3 changes · par 1 · 14 moves"
+}
+
+test "a tab that slept through another's moves catches up, in place of changing to the word" {
+  tab = open("/")
+  press_all(tab, "3 a")
+  newer = Logbook { attempts: [Attempt { job: :floor(1), moves: [:respell("BUNCH")] }] }
+  tab.store(:local, "carry-the-word-ladder", json.encode(newer), is_heard: false)
+  tab.click(in_ladder(1))
+  expect your_ladder(tab) == "BENCH BUNCH"
+}
+
+test "a press does nothing while the delivery's last move is being drawn" {
+  tab = open("/")
+  press_all(tab, "right right right right right 3 a , [ up up up up")
+  tab.click(in_ladder(1))
+  settle()
+  expect totals(tab) == "1 change · par 1 · 12 moves"
+}
