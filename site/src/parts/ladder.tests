@@ -1,4 +1,5 @@
 import json
+import random
 import test_tabs { BrowserTab, css }
 import ../helpers {
   across, carry_beach_upstairs, open, places, press_all, remark, settle, spelling, stars, way,
@@ -150,4 +151,34 @@ test "a press does nothing while the delivery's last move is being drawn" {
   tab.click(in_ladder(1))
   settle()
   expect totals(tab) == "1 change · par 1 · 12 moves"
+}
+
+// The word that a press should leave, worked out from the brief and the drawn squares.
+fn model_press(word: Str, squares: [(Int, Int)], pressed: Str) -> Text {
+  [at] = List.filled_by(word.size, i => i).filter(i => word[i] != pressed[i]) else return word
+  is_bent = 0 < at < word.size - 1
+    and squares[at - 1].0 != squares[at + 1].0
+    and squares[at - 1].1 != squares[at + 1].1
+  if is_bent and not "AEIOU".bytes.has(pressed[at]) { word } else { pressed }
+}
+
+test "whichever word is pressed, it's one change at most, moves no letter and is no hint" {
+  set_time_limit(120s)
+  var rng = random.new(each(1..=4))
+  tab = open("/")
+  press_all(tab, "right right right right right 3 l e a 1 p r b 3")
+  keys = "left right , , . [ ] a e".words().list()
+  for _ in 0..20 {
+    tab.press(keys[rng.below(keys.size)])
+    (word, squares, rungs) = (spelling(tab), places(tab), your_ladder(tab))
+    listed = rungs.words().list()
+    chosen = rng.below(listed.size)
+    tab.click(in_ladder(chosen + 1))
+
+    expected = model_press(word, squares, listed[chosen])
+    expect spelling(tab) == expected and places(tab) == squares
+    expect your_ladder(tab) == if expected == word { rungs } else { "{rungs} {expected}" }
+    book = json.decode<Logbook>(saved_game(tab) else panic("nothing is saved"))
+    expect book.has(:floor(1)) and not book.attempt_at(:floor(1)).had_hint
+  }
 }
