@@ -1,6 +1,6 @@
 import json
 import random
-import test_tabs { BrowserTab, css }
+import test_tabs { BrowserTab, css, open_blank_tab }
 import ../helpers {
   across, carry_beach_upstairs, open, places, press_all, remark, settle, spelling, stars, way,
 }
@@ -181,4 +181,65 @@ test "whichever word is pressed, it's one change at most, moves no letter and is
     book = json.decode<Logbook>(saved_game(tab) else panic("nothing is saved"))
     expect book.has(:floor(1)) and not book.attempt_at(:floor(1)).had_hint
   }
+}
+
+fn long_way_on_a_phone(width: Int, height: Int) -> BrowserTab {
+  tab = open_blank_tab()
+  tab.add_touch_screen()
+  tab.resize(width, height)
+  tab.visit("/?floor=6")
+  settle()
+  press_all(tab, "= 3 / 5 / escape")
+  tab.tap("Show the way")
+  settle()
+  tab
+}
+
+test "a thumb can follow a way of 19 changes on a phone, without pausing" {
+  set_time_limit(120s)
+  (width, height) = each((340, 700), (667, 330))
+  tab = long_way_on_a_phone(width, height)
+  for number in 2..=20 { tab.tap(css(".way li:nth-child({number}) button")) }
+  expect spelling(tab) == "SLIMIER" and totals(tab) == "19 changes · par 2"
+  expect your_ladder(tab) == way(tab)
+  expect tab.bounding_boxes(css(".ladder button")).all(box => min(box.width, box.height) >= 44.0)
+  expect not tab.overflows_horizontally(css("html, .clipboard"))
+}
+
+test "a refusal brings the mover into sight, and no other press does" {
+  set_time_limit(120s)
+  (width, height) = each((340, 520), (667, 330))
+  tab = long_way_on_a_phone(width, height)
+  press_all(tab, "4 t 3 o")
+  speech = css(".speech p")
+
+  // That's back to PLATTER, and on to PLOTTER again.
+  for number in [2, 3] {
+    tab.tap(in_ladder(number))
+    settle()
+    expect tab.bounding_box(speech).y < 0.0
+  }
+
+  tab.tap(in_ladder(1))
+  expect spelling(tab) == "PLOTTER" and remark(tab).contains("exactly one letter")
+  box = tab.bounding_box(speech)
+  expect box.y >= max(0.0, tab.bounding_box(css(".clipboard")).y)
+  expect box.y + box.height <= F64(height)
+
+  // The refusal is still showing, but it isn't about the carried word.
+  tab.tap(in_ladder(5))
+  settle()
+  expect tab.bounding_box(speech).y < 0.0
+}
+
+test "a double press makes one change at most, whatever moves under it" {
+  set_time_limit(120s)
+  (width, height) = each((1280, 800), (390, 750), (667, 330))
+  (number, expected) = each((1, "BENCH BEACH PEACH"), (2, "BENCH BEACH PEACH BEACH"))
+  tab = open("/")
+  tab.resize(width, height)
+  press_all(tab, "3 a 1 p = 4 / escape")
+  tab.double_click(in_ladder(number))
+  expect your_ladder(tab) == expected and places(tab) == across(1, 6)
+  expect tab.is_visible("Measure up") and tab.is_visible("Show the way") and way(tab) == ""
 }

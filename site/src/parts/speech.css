@@ -1,4 +1,4 @@
-.speech { display: flex; gap: 0.75rem; align-items: flex-start; }
+.speech { display: flex; gap: 0.75rem; align-items: flex-start; scroll-margin: 0.5rem; }
 .first { --overalls: var(--first-mover); --skin: var(--first-skin); }
 .last { --overalls: var(--last-mover); --skin: var(--last-skin); }
 

@@ -2,7 +2,7 @@
 import ../state/remarks { Remark }
 
 pub view Speech(remark: Remark) {
-  <div class="speech {remark.speaker.name}">
+  <div id="speech" class="speech {remark.speaker.name}">
     <svg viewBox="0 0 48 48" aria-hidden="true">
       <circle class="backdrop" cx="24" cy="24" r="24"/>
       <path class="overalls" d="M 8 42 q 16 -14 32 0 a 24 24 0 0 1 -32 0"/>

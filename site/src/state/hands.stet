@@ -49,6 +49,9 @@ pub fn type_letter(letter: u8) {
 pub fn change_to(word: Str) {
   if game.trip?.load().word == word { return }
   game.attempt(:respell(word))
+
+  // The ladders can be a screen or more below the mover who says why not.
+  if game.complaint is not none { Window.scroll_into_view("speech") }
 }
 
 fn ask_which() {
