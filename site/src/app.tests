@@ -77,6 +77,12 @@ test "the help explains measuring up, and Alf suggests it on the third floor" {
   }
 }
 
+test "the help says that a ladder's words can be pressed" {
+  tab = open("/")
+  tab.click("How to play")
+  expect tab.has_text(css("dialog"), "Press a word in the shown way or in Your ladder")
+}
+
 test "Undo also takes back Start over, until another move is made" {
   tab = open("/")
   press_all(tab, "right 3 a")

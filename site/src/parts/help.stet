@@ -27,6 +27,9 @@ pub view Help(on.close) {
       </Lesson>
       <MeasuringLesson/>
     </div>
+    <p>
+      "Press a word in the shown way or in Your ladder to change to it, if it's one letter away. Going back like that isn't an Undo, so it counts as a change."
+    </p>
     <p>"Par is the fewest changes that will do. Slides, swings, Undo and measuring are free."</p>
     <details>
       <summary>"Keys"</summary>
