@@ -165,6 +165,9 @@ and say nothing of what the page draws or stores.
   and with two tabs. Also when the marks and the ladder go, and that Show the way costs its star.
 - That Show the way's ladder is the first alphabetically. The search is compared with a slow, plain
   one on 150 random questions.
+- That pressing a word in a ladder asks for just that one spelling change, and so moves no letter,
+  and that it's never a hint. Random presses, on straight and bent words, are compared with a plain
+  model.
 - That the drawing keeps to the rules. In each floor's solution, every letter is drawn over just the
   squares that the rules look at, and the replay draws the same.
 - The rest of what's on the screen: dragging, keys, the list of words on offer, changing jobs,
