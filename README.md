@@ -97,6 +97,9 @@ The brief left these open.
 
 ## What's proved
 
+These are proved of the game's rules, in rules/. That the page asks them the right question, and
+draws and stores their answer, is only tested. The proofs don't rule out a panic.
+
 - **The word bends only at a vowel,** which is A, E, I, O or U. In every position of a journey, the
   word is a built-in one, each letter is beside the next, and each consonant is in line with its
   neighbors. No letter rests on a wall, on furniture or on another letter.
@@ -104,42 +107,43 @@ The brief left these open.
   word is allowed.
 - **Every spelling change alters exactly one letter,** gives the word that was asked for, and moves
   no letter. Sliding and swinging alter none. The list of words runs from the starting word to the
-  present one, a letter at a time, and each word in it marks the move that made it.
+  present one, a letter at a time, and ties each word to the move that made it.
 - **A slide moves every letter one square its way, and keeps the word's shape.**
 - **A swing turns one end a quarter turn, and changes only the bend at its own hinge.**
 - **A slide, or a swing at a hinge, is allowed just when its way is clear.** That's when the letters
-  fit where they land, and no square in any swung letter's arc is a wall. Which squares make up an
-  arc is only tested.
-- **Every move can be reversed** by one move. So short of delivery, the word can always be taken
-  back to the start, from which the hallway has been solved. That a hint finds such a way is only
+  fit where they land, and no swung letter crosses a wall. Working out which squares a letter
+  crosses is only tested.
+- **The word can't get stuck.** Until delivery, every move can be reversed by one move, so there's
+  always a way back to the start, and from there to the stairs. That a hint finds a way is only
   tested.
 - **A hallway is offered only if the game has solved it, and the starting word alone can't pass.**
-  The page can only play a `Job`. Every Job holds a solution that the rules accept, and no series of
-  slides and swings, however long, delivers its starting word. The solver and the generator aren't
-  trusted for this: each hallway is checked when it's opened, by replaying the solution and by a
-  search that's proved to miss no position.
+  Each hallway is checked when it's opened, and can't be played unless it passes. The check replays
+  the solution, and tries every position that slides and swings could take the starting word to.
+  It's proved to miss none.
 - **A word is delivered just when every letter is on the stairs,** and no move comes after that.
 - **The yardstick makes just the slides and swings that a word with its hinges could,** and lands
   where that word would. It's bent only at marks, and its ends are never marked. It comes out with
   the earlier marks and the word's bends, and any other square can be marked or unmarked unless it's
   bent.
-- **The number of changes to the nearest words is true.** That many changes, each allowed as the
-  word lies, reach each of them, and no fewer reach any word with those hinges. None that's as near
-  is left out or listed twice, and they're in alphabetical order. "No word can be reached" is true
-  too, and so is the number for a straightened word, which is given just when it's better. Show the
-  way's ladder is a shortest one. That it's the alphabetically first, and that the page asks about
-  the present word and marks, is only tested.
+- **The nearest words are as near as the page says, and none is nearer.** That counts only changes
+  that are allowed as the word lies. All the nearest are found, once each and in alphabetical order.
+  If the page says that none can be reached, none can.
+- **The number for a straightened word is right too,** and is given just when it's better. There may
+  be no room to straighten the word.
+- **Show the way's ladder is a shortest one** to a word with the marked hinges. That word may not be
+  one that can reach the stairs. That the ladder is the alphabetically first is only tested.
 - **A saved journey resumes as far as the rules allow,** and no further.
 - **The stars** are one for delivering, one for delivering within par, and one for delivering with
   no hint. Working out par, and remembering whether there was a hint, are only tested.
-- **The logbook** never lowers a floor's stars, or gives a floor another job's. No job costs a floor
-  its journey, and looking at a job costs no journey at all. Only the oldest odd job's is ever
-  dropped, to make room among twenty. A save is refused just when it would replace a journey that
-  the tab hasn't seen. That the page records the right journey under the right job, and knows what
-  it has seen, is only tested.
+- **Saving never lowers a floor's stars,** or gives it stars from another job.
+- **Saving one job leaves the others' journeys alone,** with one exception: playing a twenty-first
+  odd job drops the one that was opened or played longest ago. Just looking at a job drops nothing.
+- **A tab can't save over a journey that it hasn't seen,** and the rules refuse no other save.
+  Keeping track of what a tab has seen is only tested.
 
-The proofs are about calls that return, and don't rule out a panic. They stop at the edge of rules/,
-and say nothing of what the page draws or stores.
+The last three take the browser's storage on trust. If it's full, the page says that it couldn't
+save. If the saved game is damaged, the page starts afresh, with no stars, and doesn't say so. If
+two tabs save within a few milliseconds, one save may be lost.
 
 ## What's checked as it runs
 
