@@ -54,3 +54,65 @@ Each of these was seen, and none is counted as a bug.
   a hundred of the odd jobs, at par.
 - A journey of 5,012 moves and its replay, a delivery by dragging, full storage, odd addresses, going
   offline, a frozen tab, Back after another tab's hint, and keys while a dialog is open.
+
+## 2027-01-09, a second review, at 11dd49a
+
+This looked where the first didn't: windows between a phone and a desktop, and what lies under a
+finger. The built page was played in Chromium, by keys, mouse and emulated touch. No real phone or
+tablet was used. The code hasn't changed since the review above, whose bug wasn't tried again.
+
+### Bug: in a half-screen window, Hint and Slide left can't be clicked
+
+**Input.** Open floor 1 in a window whose page is 640 × 590, which is about half of a 1280 × 720
+screen. Try to click Hint, or the left arrow.
+
+**Right answer.** All seven buttons under the hallway are in sight and can be pressed, as they are
+at 320 × 568 and at 1280 × 800. README.md gives the arrow buttons as a way to slide, and Hint has no
+shortcut.
+
+**What it did.** Slide left was wholly off the left edge, and scrolling didn't bring it back. Hint's
+bulb was drawn in the side panel, and clicking it, at (287, 552), did nothing. Other ordinary sizes
+lose most of one button or both:
+
+| Page | Such as | Slide left's clickable width | Hint's |
+|-|-|-|-|
+| 640 × 590 | Half of a 1280 × 720 screen | 0 of 44 px | 0 of 44 px |
+| 683 × 650 | Half of a 1366 × 768 screen | 13 of 44 px | 12 of 44 px |
+| 800 × 600 | A small window | 2 of 44 px | 32 of 74 px |
+| 834 × 1112, touch | An upright tablet | 10 of 44 px | 45 of 79 px |
+
+### Bug: a tap on Alf's round button can swing Zoe
+
+**Input.** With nothing saved, open floor 1 on a 390 × 750 touch screen. Change to BEACH, and slide
+right five times, which is where Alf says to press a round button. Two squares below the A are a
+green button for Alf and an orange one for Zoe. Tap the green one at (286, 347). That's under 4 px
+from its middle, inside its arrow, and off the orange one.
+
+**Right answer.** Alf's end swings counterclockwise around the A, as it does for a tap at the very
+middle. That's the button that was pressed.
+
+**What it did.** Zoe's end swung clockwise, and that move was saved. About a fifth of the green
+button that shows belongs to Zoe's in this way. With a mouse at 1280 × 800 it's about 6%, as at
+(644, 661). Undo takes the swing back, and it costs no star.
+
+### For the owner to decide
+
+Each of these was seen, and neither is counted as a bug.
+
+- **On floor 1, Alf can ask for a word that isn't there.** Change BENCH to BUNCH. He says "Pick a
+  word that adds a hinge", while "Add a hinge" says "None from this word", and he doesn't suggest
+  Undo. The ticket removed a like disagreement for BEACH.
+- **A round button can cover a square of a folded yardstick,** so that square can't be pressed in the
+  hallway. With every inner square marked, random moves led to that on nine of the twelve floors.
+  The row of marks beside the hallway isn't covered. It wasn't seen with a word.
+
+### What else was tried, with nothing found
+
+- About 2,100 random positions on a phone, on all twelve floors, with the word and the yardstick. No
+  round button hid another's middle, and each of 221 touch drags of a mover made the swing aimed at.
+- The delivery screen and both dialogs at twelve sizes, from 568 × 260 up. Every control could be
+  reached.
+- Storage blocked by the browser, storage cleared by another tab during play, and six quick changes
+  of job followed by going Back to the first.
+- Keys after the focused button is disabled, Enter held down, Caps Lock, Ctrl+Z on a Russian layout,
+  digits and signs that need Shift, the browser's own shortcuts, and a look at forced colors.
