@@ -23,13 +23,6 @@ It's written in Stet, whose pages are experimental. It has only been tried in Ch
     stet test
     stet prove
 
-## An open question
-
-**Should pressing a far-off word in a ladder make all the changes that lead to it?** It doesn't. The
-request was that pressing any word changes to it, as one spelling change, but the brief says that
-every spelling change alters exactly one letter. So a word that differs in more is refused. The
-movers could go through the words in between, but then one press would count as several changes.
-
 ## The rules
 
 The brief left these open.
@@ -90,7 +83,8 @@ The brief left these open.
 - It's a spelling change like any other, so it's off while the yardstick is out, and the shown way
   stays or goes as above. Going back to an earlier word isn't an Undo, and adds to the count.
 - If the word differs in more than one letter, or would put a consonant in a bend, a mover says so,
-  and nothing changes. The page scrolls to the mover if they're out of sight.
+  and nothing changes, since one press is at most one change. The page scrolls to the mover if
+  they're out of sight.
 - Pressing the word that's being carried does nothing, wherever it's listed.
 - After delivery, pressing a word goes to that point in the replay. The nearest words are plain
   text.
