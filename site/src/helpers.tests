@@ -1,7 +1,16 @@
-import test_tabs { BrowserTab, css, open_tab, role, wait }
+import test_tabs { BrowserTab, css, open_blank_tab, open_tab, role, wait }
 
 pub fn open(address: Str) -> BrowserTab {
   tab = open_tab(address)
+  settle()
+  tab
+}
+
+pub fn open_sized(address: Str, width: Int, height: Int, has_touch: Bool) -> BrowserTab {
+  tab = open_blank_tab()
+  if has_touch { tab.add_touch_screen() }
+  tab.resize(width, height)
+  tab.visit(address)
   settle()
   tab
 }

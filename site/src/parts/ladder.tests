@@ -1,8 +1,9 @@
 import json
 import random
-import test_tabs { BrowserTab, css, open_blank_tab }
+import test_tabs { BrowserTab, css }
 import ../helpers {
-  across, carry_beach_upstairs, open, places, press_all, remark, settle, spelling, stars, way,
+  across, carry_beach_upstairs, open, open_sized, places, press_all, remark, settle, spelling,
+  stars, way,
 }
 import ../rules/logbook { Attempt, Logbook }
 
@@ -184,11 +185,7 @@ test "whichever word is pressed, it's one change at most, moves no letter and is
 }
 
 fn long_way_on_a_phone(width: Int, height: Int) -> BrowserTab {
-  tab = open_blank_tab()
-  tab.add_touch_screen()
-  tab.resize(width, height)
-  tab.visit("/?floor=6")
-  settle()
+  tab = open_sized("/?floor=6", width, height, true)
   press_all(tab, "= 3 / 5 / escape")
   tab.tap("Show the way")
   settle()

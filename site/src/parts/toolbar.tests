@@ -1,0 +1,43 @@
+import test_tabs { BrowserTab, css }
+import ../helpers { across, open_sized, places, remark }
+
+with test_tabs
+
+const thumb = 44.0
+
+// All seven buttons are in the window, big enough for a thumb, and clear of everything else.
+fn expect_buttons_in_reach(tab: BrowserTab, width: Int, height: Int) {
+  buttons = tab.bounding_boxes(css(".toolbar button"))
+  others = tab.bounding_boxes(css(".masthead, .board, .clipboard"))
+  expect buttons.size == 7 and not tab.overflows_horizontally(css("html, .hall, .clipboard"))
+  for i, box in buttons {
+    expect box.x >= 0.0 and box.x + box.width <= F64(width)
+    expect box.y >= 0.0 and box.y + box.height <= F64(height)
+    expect box.width >= thumb and box.height >= thumb
+    expect not (others + buttons[..i]).any(other => other.overlaps(box))
+  }
+}
+
+test "the buttons can be pressed in mid-sized windows, on tablets and on phones" {
+  set_time_limit(120s)
+  (width, height, has_touch) = each(
+    (640, 590, false),
+    (683, 650, false),
+    (800, 600, false),
+    (834, 1112, true),
+    (320, 568, true),
+    (390, 750, true),
+    (667, 330, true),
+    (1280, 800, false),
+  )
+
+  tab = open_sized("/?floor=1", width, height, has_touch)
+  expect_buttons_in_reach(tab, width, height)
+  for (label, x) in [("Slide right", 2), ("Slide left", 1), ("Hint", 1)] {
+    if has_touch { tab.tap(label) } else { tab.click(label) }
+    expect places(tab) == across(x, 6)
+  }
+
+  expect remark(tab).starts_with("Zoe: Slide it right.") and tab.is_visible("Do it")
+  expect_buttons_in_reach(tab, width, height)
+}
