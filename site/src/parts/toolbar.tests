@@ -1,5 +1,6 @@
+import random
 import test_tabs { BrowserTab, css }
-import ../helpers { across, open_sized, places, remark }
+import ../helpers { across, open_sized, places, remark, settle }
 
 with test_tabs
 
@@ -40,4 +41,30 @@ test "the buttons can be pressed in mid-sized windows, on tablets and on phones"
 
   expect remark(tab).starts_with("Zoe: Slide it right.") and tab.is_visible("Do it")
   expect_buttons_in_reach(tab, width, height)
+}
+
+// The layout changes at round numbers of pixels, so those are tried with their neighbors.
+fn lengths_to_try(least: Int, round: [Int], edit rng: random.Rng) -> List<Int> {
+  [least]
+    + round.flat_map(length => [length - 1, length, length + 1])
+    + List.filled_by(4, _ => least + rng.below(1000))
+}
+
+test "the buttons are in reach whatever the window's size, and whatever the hallway's shape" {
+  set_time_limit(120s)
+  (floor, shows_hint) = each((1, false), (12, true))
+  var rng = random.new(floor)
+  tab = open_sized("/?floor={floor}", 1280, 800, false)
+  if shows_hint {
+    tab.click("Hint")
+    settle()
+  }
+
+  expect tab.is_visible("Do it") == shows_hint
+  for width in lengths_to_try(320, [352, 544, 640, 768, 832, 928], edit rng) {
+    for height in lengths_to_try(260, [480, width], edit rng) {
+      tab.resize(width, height)
+      expect_buttons_in_reach(tab, width, height)
+    }
+  }
 }
