@@ -52,6 +52,8 @@ The brief left these open.
 - An odd job's address always gives the same hallway. It holds only a bulk and a number, so that
   depends on the words and their order, the generator, the rules and how the solver breaks ties. To
   change any of those, give the new hallways addresses of their own.
+- At every width from 320 px up, the seven buttons under the hallway are whole, uncovered and at
+  least 44 px each way. In a window under about 260 px high, they may have to be scrolled to.
 
 ### Measuring up
 

@@ -52,10 +52,12 @@ h1 { margin: 0; color: var(--ivory); font-size: 1.35rem; }
 
 h2 { margin: 0; color: var(--ivory); font-size: 1rem; }
 
-main { display: grid; grid-template: minmax(0, 1fr) / minmax(0, 1fr) 24rem; }
+/* The side panel narrows before the hall gets too narrow for its row of buttons. */
+main { display: grid; grid-template: minmax(0, 1fr) / minmax(23rem, 1fr) minmax(16rem, 24rem); }
 
 /* The hallway is drawn on blueprint paper. */
 .hall {
+  container-type: inline-size;
   display: grid;
   grid-template: minmax(0, 1fr) auto / minmax(0, 1fr);
   gap: 0.5rem;
@@ -73,9 +75,18 @@ main { display: grid; grid-template: minmax(0, 1fr) / minmax(0, 1fr) 24rem; }
 .board { width: 100%; height: 100%; user-select: none; -webkit-user-select: none; }
 
 .toolbar { display: flex; gap: 1.5rem; justify-content: center; align-items: center; }
+.toolbar:has(.group) { flex-wrap: wrap; }
 .toolbar .group { display: flex; gap: 0.375rem; }
 .toolbar button { min-width: 2.75rem; min-height: 2.75rem; background: var(--panel); }
 .toolbar button:enabled:hover { background: #2b4a6b; }
+
+/* In a narrow hall the buttons give up their words, and then their gaps, but never their size. */
+@container (width < 34rem) {
+  .toolbar { --space: clamp(0rem, (100cqi - 7 * 2.75rem) / 8, 0.25rem); gap: calc(2 * var(--space)); }
+  .toolbar .group { gap: var(--space); }
+  .toolbar button { padding-inline: 0; }
+  .toolbar .wide-only { display: none; }
+}
 
 .hinted { outline: 3px solid #7be0a0; outline-offset: 2px; }
 
@@ -88,7 +99,8 @@ main { display: grid; grid-template: minmax(0, 1fr) / minmax(0, 1fr) 24rem; }
   border-left: 1px solid var(--rule);
 }
 
-@media (max-width: 52rem) and (orientation: portrait) {
+/* The panel goes under the hall in an upright window, and in any that's too narrow for both. */
+@media (max-width: 52rem) and (orientation: portrait), (width < 40rem) and (height > 30rem), (width < 34rem) {
   .page, main { display: block; height: auto; }
   .page { min-height: 100dvh; }
   .masthead { padding: 0.5rem 0.75rem; }
@@ -97,20 +109,19 @@ main { display: grid; grid-template: minmax(0, 1fr) / minmax(0, 1fr) 24rem; }
   .hall { display: block; padding: 0.25rem 0.25rem 0.75rem; }
   .hall.waiting { display: grid; height: 60dvh; }
   .board { display: block; height: auto; max-height: 52dvh; margin-bottom: 0.25rem; }
-  .toolbar { gap: 0.5rem; padding-inline: 0.25rem; }
-  .toolbar button { min-width: min(2.75rem, 11.5vw); padding-inline: 0; }
-  .toolbar .group { gap: 0.25rem; }
+  .toolbar:not(:has(.group)) { gap: 0.5rem; padding-inline: 0.25rem; }
   .clipboard { gap: 0.9rem; padding: 0.75rem; border: 0; }
 }
 
 /* On a phone that's on its side, the buttons stand beside the hallway to leave it the full height. */
-@media (max-height: 30rem) and (orientation: landscape) {
+@media (max-height: 30rem) and (min-width: 34rem) {
   .masthead { padding-block: 0.2rem; }
-  main { grid-template-columns: minmax(0, 1fr) 17rem; }
+  main { grid-template-columns: minmax(0, 1fr) 17rem; min-height: 12.25rem; }
   .hall { padding: 0.25rem 0.5rem; }
   .hall:has(.group) { grid-template: minmax(0, 1fr) / minmax(0, 1fr) auto; }
-  .toolbar:has(.group), .toolbar .group { flex-direction: column; gap: 0.25rem; }
-  .toolbar button { min-height: 2.25rem; padding-inline: 0; }
+  .toolbar:has(.group) { gap: 0.25rem; }
+  .toolbar .group { flex-direction: column; gap: 0.25rem; }
+  .toolbar button { padding-inline: 0; }
   .toolbar .wide-only { display: none; }
   .clipboard { gap: 0.75rem; padding: 0.75rem; }
 }

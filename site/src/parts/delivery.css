@@ -52,6 +52,9 @@ input[type="range"] { flex: 0 1 20rem; min-width: 0; }
 .onward { position: sticky; bottom: 0; display: flex; gap: 0.5rem; margin-top: auto; }
 .onward > :global(*) { flex: 1; min-height: 2.75rem; }
 
+/* This is where the side panel is at its narrowest. */
+@media (40rem <= width < 44rem) { .receipt h2 { font-size: 1.1rem; } }
+
 /* On a phone that's on its side, the receipt has to fit between the list and the buttons. */
 @media (max-height: 30rem) and (orientation: landscape) {
   .receipt { gap: 0.15rem; padding-block: 0.6rem 0.4rem; }

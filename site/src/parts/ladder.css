@@ -32,6 +32,6 @@
 li[aria-current] { background: #2f5277; }
 
 /* A phone has no room for the receipt between the replay and its words. */
-@media (max-width: 52rem) and (orientation: portrait), (max-height: 30rem) and (orientation: landscape) {
+@media (max-width: 52rem) and (orientation: portrait), (width < 40rem), (max-height: 30rem) {
   .tall { order: -1; max-height: 7.5rem; }
 }

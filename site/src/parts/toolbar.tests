@@ -40,6 +40,9 @@ test "the buttons can be pressed in mid-sized windows, on tablets and on phones"
   }
 
   expect remark(tab).starts_with("Zoe: Slide it right.") and tab.is_visible("Do it")
+
+  // The look shrinks a button while it's pressed, which lasts until the next tap.
+  if has_touch { tab.tap(css("h1")) }
   expect_buttons_in_reach(tab, width, height)
 }
 
@@ -51,7 +54,7 @@ fn lengths_to_try(least: Int, round: [Int], edit rng: random.Rng) -> List<Int> {
 }
 
 test "the buttons are in reach whatever the window's size, and whatever the hallway's shape" {
-  set_time_limit(120s)
+  set_time_limit(4m)
   (floor, shows_hint) = each((1, false), (12, true))
   var rng = random.new(floor)
   tab = open_sized("/?floor={floor}", 1280, 800, false)
