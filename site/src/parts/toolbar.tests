@@ -1,5 +1,5 @@
 import random
-import test_tabs { BrowserTab, css }
+import test_tabs { BrowserTab, css, role }
 import ../helpers { across, open_sized, places, remark, settle }
 
 with test_tabs
@@ -9,7 +9,7 @@ const thumb = 44.0
 // All seven buttons are in the window, big enough for a thumb, and clear of everything else.
 fn expect_buttons_in_reach(tab: BrowserTab, width: Int, height: Int) {
   buttons = tab.bounding_boxes(css(".toolbar button"))
-  others = tab.bounding_boxes(css(".masthead, .board, .clipboard"))
+  others = tab.bounding_boxes(css(".masthead, .board, .clipboard, [role=alert]"))
   expect buttons.size == 7 and not tab.overflows_horizontally(css("html, .hall, .clipboard"))
   for i, box in buttons {
     expect box.x >= 0.0 and box.x + box.width <= F64(width)
@@ -70,4 +70,18 @@ test "the buttons are in reach whatever the window's size, and whatever the hall
       expect_buttons_in_reach(tab, width, height)
     }
   }
+}
+
+test "the message that a save has failed covers no button" {
+  set_time_limit(120s)
+  (width, height) = each((1280, 800), (640, 590), (667, 330), (320, 568))
+  tab = open_sized("/?floor=1", width, height, false)
+  tab.set_storage_full(true)
+  tab.press("right")
+  settle()
+  expect tab.has_text(role(:alert), "couldn't be saved")
+  expect_buttons_in_reach(tab, width, height)
+  tab.click("Dismiss")
+  tab.press("right")
+  expect places(tab) == across(3, 6) and tab.count(role(:alert)) == 0
 }
