@@ -25,7 +25,7 @@ html, body { background: var(--panel); }
   --card: var(--panel);
   --popover: var(--panel);
   display: grid;
-  grid-template: auto minmax(0, 1fr) / minmax(0, 1fr);
+  grid-template: auto auto minmax(0, 1fr) / minmax(0, 1fr);
   height: 100dvh;
   background: var(--panel);
   outline: none;

@@ -2,6 +2,7 @@ import icons { Icon }
 import ./parts/delivery { Delivery }
 import ./parts/help { Help }
 import ./parts/house { House }
+import ./parts/messages { Messages }
 import ./parts/play { Play }
 import ./picture/van { Van }
 import ./state/game
@@ -31,6 +32,7 @@ view Page() {
         <Icon name={icons.circle_question_mark}/>
       </button>
     </header>
+    <Messages/>
     <Job/>
     if @shows_house { <House on.close={@shows_house = false}/> }
     if @shows_help { <Help on.close={@shows_help = false}/> }

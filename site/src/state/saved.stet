@@ -3,9 +3,10 @@ import storage
 import ../rules/journey { Journey }
 import ../rules/logbook { Attempt, Logbook }
 
-live slot = storage.slot("carry-the-word-ladder", Logbook {})
+live slot = storage.slot("carry-the-word-ladder", Logbook {}, shows_notice: false)
 
 pub live book = @slot.value
+pub live has_failed = @slot.has_failed
 
 // Saves a journey in place of `seen`, and returns what was saved. That's none if another tab got
 // there first.
