@@ -70,6 +70,8 @@ pub fn way(tab: BrowserTab) -> Text { tab.texts(css(".way li")).join(" ") }
 
 pub fn stars(tab: BrowserTab) -> List<Text> { tab.texts(css(".receipt li:has(.earned)")) }
 
+pub fn saved_game(tab: BrowserTab) -> Text? { tab.stored(:local, "carry-the-word-ladder") }
+
 pub fn press_all(tab: BrowserTab, keys: Str) {
   for key in keys.words() { tab.press(key) }
 }

@@ -2,8 +2,8 @@ import json
 import random
 import test_tabs { BrowserTab, css }
 import ../helpers {
-  across, carry_beach_upstairs, open, open_sized, places, press_all, remark, settle, spelling,
-  stars, way,
+  across, carry_beach_upstairs, open, open_sized, places, press_all, remark, saved_game, settle,
+  spelling, stars, way,
 }
 import ../rules/logbook { Attempt, Logbook }
 
@@ -17,8 +17,6 @@ fn in_ladder(number: Int) -> Text { css(".so-far li:nth-child({number}) button")
 fn your_ladder(tab: BrowserTab) -> Text { tab.texts(css(".so-far li")).join(" ") }
 
 fn totals(tab: BrowserTab) -> Text { tab.texts(css(".totals")).join("") }
-
-fn saved_game(tab: BrowserTab) -> Text? { tab.stored(:local, "carry-the-word-ladder") }
 
 fn shown_way_to_dames() -> BrowserTab {
   tab = open("/?floor=4")

@@ -1,12 +1,11 @@
-import test_tabs { BrowserTab, css, wait }
-import ../helpers { open_sized, press_all, remark, settle, spelling, stars }
+import test_tabs { BoundingBox, BrowserTab, css, wait }
+import ../helpers {
+  across, marks, open_sized, places, press_all, remark, saved_game, settle, spelling, stars,
+}
 
 with test_tabs
 
-fn middle(tab: BrowserTab, target: Str) -> (F64, F64) {
-  box = tab.bounding_box(target)
-  (box.x + box.width / 2.0, box.y + box.height / 2.0)
-}
+fn middle(box: BoundingBox) -> (F64, F64) { (box.x + box.width / 2.0, box.y + box.height / 2.0) }
 
 // Presses whatever is at a point of the window.
 fn press_at(tab: BrowserTab, point: (F64, F64), is_touch: Bool) {
@@ -23,26 +22,24 @@ fn press_at(tab: BrowserTab, point: (F64, F64), is_touch: Bool) {
   }
 }
 
-fn press_twice(tab: BrowserTab, first: (F64, F64), second: (F64, F64), is_touch: Bool) {
-  press_at(tab, first, is_touch)
+fn press_twice(tab: BrowserTab, point: (F64, F64), is_touch: Bool) {
+  press_at(tab, point, is_touch)
   wait(250ms)
-  press_at(tab, second, is_touch)
+  press_at(tab, point, is_touch)
   settle()
 }
 
-fn has_hint_saved(tab: BrowserTab) -> Bool {
-  tab.stored(:local, "carry-the-word-ladder")?.contains(`"had_hint":true`) == true
-}
+fn has_hint_saved(tab: BrowserTab) -> Bool { saved_game(tab)?.contains(`"had_hint":true`) == true }
 
 test "a double tap on a floor's row opens it with no hint" {
   set_time_limit(120s)
   tab = open_sized("/?floor=7", 390, 750, true)
-  point = middle(tab, "Hint")
+  point = middle(tab.bounding_box("Hint"))
   tab.visit("/?floor=1")
   settle()
   tab.tap("Floor 1. Choose a job")
   settle()
-  press_twice(tab, point, point, true)
+  press_twice(tab, point, true)
   expect spelling(tab) == "BOOKS" and tab.is_visible("Hint") and not has_hint_saved(tab)
   press_at(tab, point, true)
   settle()
@@ -53,10 +50,10 @@ test "closing How to play with a double click costs no star" {
   set_time_limit(120s)
   tab = open_sized("/?floor=1", 1280, 800, false)
   press_all(tab, "3 a right right right right right , [ up up up")
-  point = middle(tab, "Hint")
+  point = middle(tab.bounding_box("Hint"))
   tab.click("How to play")
   settle()
-  press_twice(tab, point, point, false)
+  press_twice(tab, point, false)
   tab.press("up")
   settle()
   expect stars(tab) == ["Delivered", "At par", "No hints"]
@@ -74,7 +71,64 @@ test "a double tap on a word in the shown way makes that change, and asks for no
 
   tab.scroll_by(css(".way"), 0.0, 600.0 + tab.bounding_box(css(".page")).y)
   settle()
-  press_twice(tab, (328.0, 86.0), (328.0, 86.0), true)
+  press_twice(tab, (328.0, 86.0), true)
   expect spelling(tab) == "PLOTTER" and tab.texts(css(".totals")) == ["4 changes · par 2"]
   expect remark(tab).starts_with("Alf: ") and tab.is_visible("Hint")
+}
+
+test "a double click that closes a dialog presses no button that was behind it" {
+  set_time_limit(4m)
+  tab = open_sized("/?floor=1", 1920, 1100, false)
+  press_all(tab, "right = 3 / escape")
+  tab.click(each("Measure up", "Hint", "Slide right"))
+  settle()
+  (screen, saved) = (tab.screen(), saved_game(tab))
+  for box in tab.bounding_boxes(css("main button:enabled")) {
+    tab.click("How to play")
+    press_twice(tab, middle(box), false)
+    expect tab.screen() == screen and saved_game(tab) == saved
+  }
+}
+
+test "a double press that begins just off a hint's button, on any side, isn't a press of it" {
+  set_time_limit(120s)
+  (width, height, is_touch) = each((1280, 800, false), (390, 750, true), (667, 330, true))
+  label = each("Hint", "Do it", "Show the way")
+  tab = open_sized("/?floor=1", width, height, is_touch)
+  press_all(tab, "= 3 / escape")
+  for (across_by, down_by) in [(-1.0, 0.0), (1.0, 0.0), (0.0, -1.0), (0.0, 1.0)] {
+    if not tab.is_visible(label) { tab.click("Hint") }
+    settle()
+    tab.focus(label)
+    box = tab.bounding_box(label)
+    (x, y) = middle(box)
+    edge = (x + across_by * box.width / 2.0, y + down_by * box.height / 2.0)
+    press_at(tab, (edge.0 + across_by * 11.0, edge.1 + down_by * 11.0), is_touch)
+    wait(250ms)
+    before = (tab.is_visible("Do it"), saved_game(tab))
+    press_at(tab, (edge.0 - across_by * 4.0, edge.1 - down_by * 4.0), is_touch)
+    settle()
+    expect (tab.is_visible("Do it"), saved_game(tab)) == before
+  }
+}
+
+test "quick presses on one button all count, and so does a quick press of the next one" {
+  set_time_limit(120s)
+  (width, height, is_touch) = each((1280, 800, false), (320, 568, true))
+  tab = open_sized("/?floor=1", width, height, is_touch)
+  tab.press("left")
+  settle()
+  for label in ["Start over", "Hint", "Do it", "Hint", "Do it", "Slide right", "Slide right"] {
+    press_at(tab, middle(tab.bounding_box(label)), is_touch)
+    wait(150ms)
+  }
+
+  expect places(tab) == across(5, 6)
+  tab.press("=")
+  tab.focus("Hinge at square 3")
+  for expected in ["3", "", "3"] {
+    press_at(tab, middle(tab.bounding_box("Hinge at square 3")), is_touch)
+    wait(150ms)
+    expect marks(tab) == expected
+  }
 }
