@@ -40,6 +40,9 @@ The brief left these open.
   one for using no hints. Changes that are undone don't count.
 - Start over forgets the hints, so three stars can be earned from memory. Taking it back with Undo
   remembers them again, and a hint never counts against a delivery that came before it.
+- The second half of a double press never asks for a hint or follows one, unless the first half was
+  on that same button. That's a press of Hint, Do it or Show the way that begins within half a
+  second and 40 px of a press on anything else. Quick presses on one control all count.
 - Start over doesn't ask first. Undo takes it back, but not after a move, a reload or a change of
   job.
 - The browser keeps each floor's best stars and its journey, and the journeys of the twenty latest

@@ -7,14 +7,22 @@ import ./parts/play { Play }
 import ./picture/van { Van }
 import ./state/game
 import ./state/keys
+import ./state/presses
 import ./state/schedule
 import ./state/stage
+
+// Whichever button gives a hint, it first asks whether the press was meant for it.
+claim before game.note_hint() { presses.is_meant returned true }
 
 view Page() {
   var shows_house = false
   var shows_help = false
 
-  <div class="page dark" on.keydown={keys.press(event)}>
+  <div
+    class="page dark"
+    on.keydown={keys.press(event)}
+    on.pointerdown={presses.begin_elsewhere(event)}
+  >
     <title>"{schedule.current.title()} · Carry the Word Ladder"</title>
     <header class="masthead">
       <hgroup>

@@ -5,9 +5,15 @@ import ../picture/canvas { Point }
 import ../picture/folding_rule { FoldingRule }
 import ../picture/word { Word }
 import ../state/keys
+import ../state/presses
 
 pub view Help(on.close) {
-  <dialog.Dialog class="help" aria-label="How to play" on.close={on.close()}>
+  <dialog.Dialog
+    class="help"
+    aria-label="How to play"
+    on.close={on.close()}
+    on.pointerdown={presses.begin_elsewhere(event)}
+  >
     <header>
       <h2>"How to play"</h2>
       <button class="ghost icon" aria-label="Close" on.click={on.close()}>

@@ -5,12 +5,18 @@ import ../picture/van { Van }
 import ../rules/assignment { Assignment }
 import ../rules/floors
 import ../rules/odd_jobs { Bulk }
+import ../state/presses
 import ../state/saved
 import ../state/schedule
 import ./star { StarShape }
 
 pub view House(on.close) {
-  <dialog.Dialog class="jobs" aria-label="Choose a job" on.close={on.close()}>
+  <dialog.Dialog
+    class="jobs"
+    aria-label="Choose a job"
+    on.close={on.close()}
+    on.pointerdown={presses.begin_elsewhere(event)}
+  >
     <header>
       <h2>"Choose a job"</h2>
       <button class="ghost icon" aria-label="Close" on.click={on.close()}>

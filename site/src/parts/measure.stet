@@ -3,6 +3,7 @@ import icons { Icon }
 import ../rules/journey { Journey, Rung }
 import ../state/findings
 import ../state/measuring
+import ../state/presses
 import ./ladder { Ladder }
 import ./nearest_words { NearestWords }
 
@@ -23,7 +24,11 @@ pub view Measure(trip: Journey) {
     }
     if findings.can_show_way {
       <div class="buttons">
-        <button aria-describedby="cost-of-way" on.click={findings.show_way()}>
+        <button
+          aria-describedby="cost-of-way"
+          on.pointerdown={presses.begin_on_hint(event)}
+          on.click={if presses.is_meant(event) { findings.show_way() }}
+        >
           <Icon name={icons.lightbulb}/>"Show the way"
         </button>
         <small id="cost-of-way">"Counts as a hint"</small>
@@ -51,7 +56,6 @@ view Marks(size: Int) {
         aria-label="Hinge at square {at + 1}"
         aria-pressed={measuring.marks.has(at)}
         disabled={not measuring.is_out}
-        data-allow-double-press=""
         on.click={measuring.toggle_mark(at)}
       >
         <span>{at + 1}</span>

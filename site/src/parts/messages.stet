@@ -3,7 +3,9 @@ import ../state/saved
 
 pub view Messages() {
   <div class="messages">
-    if saved.has_failed { <Message text="Your changes couldn't be saved on this device."/> }
+    if saved.has_failed {
+      <Message text="Your changes couldn't be saved on this device."/>
+    }
   </div>
 }
 

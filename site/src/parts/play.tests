@@ -85,9 +85,31 @@ test "a double click that closes a dialog presses no button that was behind it" 
   (screen, saved) = (tab.screen(), saved_game(tab))
   for box in tab.bounding_boxes(css("main button:enabled")) {
     tab.click("How to play")
-    press_twice(tab, middle(box), false)
+    ((x, y), sheet) = (middle(box), tab.bounding_box(css("dialog")))
+    tab.point_at(css("dialog"), x - sheet.x, y - sheet.y)
+    tab.double_click(css("dialog"))
+    settle()
     expect tab.screen() == screen and saved_game(tab) == saved
   }
+}
+
+test "a double press that closes either dialog asks for no hint, even if it slips" {
+  set_time_limit(120s)
+  (opener, label) = (each("How to play", "Floor 1. Choose a job"), each("Hint", "Show the way"))
+  tab = open_sized("/?floor=1", 1920, 1100, false)
+  press_all(tab, "= 3 / escape")
+  (x, y) = middle(tab.bounding_box(label))
+  tab.click(opener)
+  press_at(tab, (x + 20.0, y), false)
+  wait(250ms)
+  press_at(tab, (x, y), false)
+  settle()
+  expect tab.count(css("dialog")) == 0 and not has_hint_saved(tab)
+
+  // A key is never half of it.
+  tab.press_in(label, "enter")
+  settle()
+  expect has_hint_saved(tab)
 }
 
 test "a double press that begins just off a hint's button, on any side, isn't a press of it" {

@@ -6,6 +6,7 @@ import ../rules/journey { Journey }
 import ../state/game
 import ../state/hands
 import ../state/measuring
+import ../state/presses
 
 pub view Toolbar(trip: Journey) {
   <div class="toolbar">
@@ -49,8 +50,11 @@ view HintButton() {
     aria-label={if hints.move is none { "Hint" } else { "Do it" }}
     disabled={measuring.is_out}
     aria-busy={hints.ask.running}
-    data-allow-double-press=""
-    on.click={if hints.move is some(move) { game.attempt(move) } else { hints.ask() }}
+    on.pointerdown={presses.begin_on_hint(event)}
+    on.click={
+      if not presses.is_meant(event) { return }
+      if hints.move is some(move) { game.attempt(move) } else { hints.ask() }
+    }
   >
     if hints.move is none {
       <Icon name={icons.lightbulb}/><span class="wide-only">"Hint"</span>
