@@ -1,4 +1,4 @@
-import test_tabs { BrowserTab, css, open_blank_tab, open_tab, role, wait }
+import test_tabs { BoundingBox, BrowserTab, css, open_blank_tab, open_tab, role, wait }
 
 pub fn open(address: Str) -> BrowserTab {
   tab = open_tab(address)
@@ -74,6 +74,25 @@ pub fn saved_game(tab: BrowserTab) -> Text? { tab.stored(:local, "carry-the-word
 
 pub fn press_all(tab: BrowserTab, keys: Str) {
   for key in keys.words() { tab.press(key) }
+}
+
+pub fn middle(box: BoundingBox) -> (F64, F64) {
+  (box.x + box.width / 2.0, box.y + box.height / 2.0)
+}
+
+// Presses whatever is at a point of the window.
+pub fn press_at(tab: BrowserTab, point: (F64, F64), is_touch: Bool) {
+  front = css(if tab.count(css("dialog")) > 0 { "dialog" } else { ".page" })
+  box = tab.bounding_box(front)
+  (x, y) = (point.0 - box.x, point.1 - box.y)
+  if is_touch {
+    tab.finger_down(front, x, y)
+    tab.finger_up()
+  } else {
+    tab.point_at(front, x, y)
+    tab.pointer_down()
+    tab.pointer_up()
+  }
 }
 
 // Takes a word that's hinged in the middle up the first floor's stairs, in 11 moves.

@@ -1,26 +1,10 @@
-import test_tabs { BoundingBox, BrowserTab, css, wait }
+import test_tabs { BrowserTab, css, wait }
 import ../helpers {
-  across, marks, open_sized, places, press_all, remark, saved_game, settle, spelling, stars,
+  across, marks, middle, open_sized, places, press_all, press_at, remark, saved_game, settle,
+  spelling, stars,
 }
 
 with test_tabs
-
-fn middle(box: BoundingBox) -> (F64, F64) { (box.x + box.width / 2.0, box.y + box.height / 2.0) }
-
-// Presses whatever is at a point of the window.
-fn press_at(tab: BrowserTab, point: (F64, F64), is_touch: Bool) {
-  front = css(if tab.count(css("dialog")) > 0 { "dialog" } else { ".page" })
-  box = tab.bounding_box(front)
-  (x, y) = (point.0 - box.x, point.1 - box.y)
-  if is_touch {
-    tab.finger_down(front, x, y)
-    tab.finger_up()
-  } else {
-    tab.point_at(front, x, y)
-    tab.pointer_down()
-    tab.pointer_up()
-  }
-}
 
 fn press_twice(tab: BrowserTab, point: (F64, F64), is_touch: Bool) {
   press_at(tab, point, is_touch)
