@@ -32,6 +32,8 @@ The brief left these open.
 - A swing turns one end a quarter turn. It can pass over furniture and over the rest of the word,
   but the middle of no letter may pass through a wall. Only the middles count, so a tile can be
   drawn over a wall, and the movers take up no room.
+- A press on any part of a round button that shows makes that button's swing. So does one that just
+  misses it, unless that's on another button, a letter or a mover.
 - A bent vowel can be replaced by another vowel.
 - A word is delivered when every letter is on the stairs.
 - There are about 5,000 built-in words, of five to seven letters. The list was written for this game

@@ -13,7 +13,7 @@ import ../state/hints
 import ../state/measuring
 import ../state/pointer { Grip }
 import ../state/stage
-import ./handles { Ghost, Handles, Tracks }
+import ./handles { Ghost, Handles, Margins, Tracks }
 
 pub view Board(trip: Journey) {
   live hallway = trip.job.hallway
@@ -58,6 +58,7 @@ pub view Board(trip: Journey) {
     } else {
       <Word word={@sprite.word} points={@sprite.points} picked={game.picked}/>
     }
+    if @is_waiting { <Margins hallway={@hallway} piece={piece}/> }
     <Grips piece={piece}/>
     if @is_waiting { <Handles hallway={@hallway} piece={piece}/> }
     if game.bump is some(bump) {

@@ -14,11 +14,15 @@
 }
 
 .handle { cursor: pointer; outline: none; }
-.touch-area { fill: transparent; }
+.margin { fill: transparent; cursor: pointer; }
+.focus-ring { fill: none; }
 .knob { fill: var(--color); stroke: white; stroke-width: 2.5; transition: scale 100ms; }
 .handle:hover .knob { scale: 1.15; }
-.handle:focus-visible .touch-area { stroke: var(--ink); stroke-width: 4; }
+.handle:focus-visible .focus-ring { stroke: var(--ink); stroke-width: 4; }
 .arrow { fill: none; stroke: white; stroke-width: 3; stroke-linecap: round; stroke-linejoin: round; }
+
+/* A browser moves a broad fingertip toward the smallest shape under it, even a neighbor's arrow. */
+.arrow { pointer-events: none; }
 
 .ghost-word { --color: white; pointer-events: none; }
 .ghost-word.blocked { --color: #ff6a5e; }
@@ -36,5 +40,5 @@ text {
 
 /* The squares are small on a phone, so the handles take up more of them. */
 @media (max-width: 36rem) {
-  .handle-face { scale: 1.3; }
+  .handle-face, .margin { scale: 1.3; }
 }

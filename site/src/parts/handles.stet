@@ -18,6 +18,25 @@ pub view Handles(hallway: Hallway, piece: Piece) {
   </g>
 }
 
+// An unseen circle round each handle, for a press that just misses it. These have to lie under the
+// handles and the grips, or one could take a press that was on its neighbor.
+pub view Margins(hallway: Hallway, piece: Piece) {
+  live clear = gestures.reaches(hallway, piece).filter(reach => reach.is_clear)
+
+  for reach in @clear {
+    <g transform={spread_out(reach, @clear).translation()}>
+      <circle
+        class="margin"
+        r="24"
+        role="presentation"
+        on.click={choose(reach.swing)}
+        on.pointerenter={pointer.aim_at(reach.swing)}
+        on.pointerleave={pointer.aim_at(none)}
+      />
+    </g>
+  }
+}
+
 // The dotted lines that lead from the ends of the word to their handles.
 pub view Tracks(hallway: Hallway, piece: Piece) {
   for reach in gestures.reaches(hallway, piece) if reach.is_clear {
@@ -52,28 +71,28 @@ fn track(piece: Piece, swing: Swing) -> Text {
   "M {tip.text()} A {radius} {radius} 0 0 {if swing.turn == :clockwise { 1 } else { 0 }} {landing.text()}"
 }
 
-view Handle(swing: Swing, at: Point, label: Str) {
-  fn choose() {
-    pointer.aim_at(none)
-    hands.carry(:swing(swing))
-  }
+fn choose(swing: Swing) {
+  pointer.aim_at(none)
+  hands.carry(:swing(swing))
+}
 
+view Handle(swing: Swing, at: Point, label: Str) {
   <g
     class="handle {swing.end.name}"
     transform={at.translation()}
     role="button"
     tabindex="0"
     aria-label={label}
-    on.click={choose()}
-    on.keydown.enter={choose()}
-    on.keydown.space.prevent={choose()}
+    on.click={choose(swing)}
+    on.keydown.enter={choose(swing)}
+    on.keydown.space.prevent={choose(swing)}
     on.pointerenter={pointer.aim_at(swing)}
     on.pointerleave={pointer.aim_at(none)}
     on.focus={pointer.aim_at(swing)}
     on.blur={pointer.aim_at(none)}
   >
     <g class="handle-face">
-      <circle class="touch-area" r="24"/>
+      <circle class="focus-ring" r="24"/>
       <circle class="knob" r="17"/>
       <path
         class="arrow"

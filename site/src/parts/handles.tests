@@ -61,3 +61,14 @@ test "every part of a round button that shows makes the swing that Enter on it m
     }
   }
 }
+
+test "a click that just misses a round button still makes its swing" {
+  set_time_limit(120s)
+  tab = open_sized("/?floor=1", 1280, 800, false)
+
+  // The only button is at (120, 300), and what shows of it reaches 18 from there.
+  tab.point_at(css(".board"), 120.0, 278.0)
+  tab.pointer_down()
+  tab.pointer_up()
+  expect places(tab)[0] == (2, 5)
+}
