@@ -70,6 +70,13 @@ pub fn way(tab: BrowserTab) -> Text { tab.texts(css(".way li")).join(" ") }
 
 pub fn stars(tab: BrowserTab) -> List<Text> { tab.texts(css(".receipt li:has(.earned)")) }
 
+pub fn stars_in_house(tab: BrowserTab, floor: Int) -> Int {
+  tab.click(css(".masthead button[aria-haspopup]"))
+  stars = tab.count(css(".storey:nth-last-child({floor}) .earned"))
+  tab.click("Close")
+  stars
+}
+
 pub fn saved_game(tab: BrowserTab) -> Text? { tab.stored(:local, "carry-the-word-ladder") }
 
 pub fn press_all(tab: BrowserTab, keys: Str) {

@@ -1,7 +1,9 @@
 import json
 import random
 import test_tabs { BrowserTab, css, open_blank_tab }
-import ../helpers { across, carry_beach_upstairs, open, places, press_all, settle, spelling }
+import ../helpers {
+  across, carry_beach_upstairs, open, places, press_all, settle, spelling, stars_in_house,
+}
 import ../rules/assignment { Serial }
 import ../rules/logbook { Attempt, Logbook }
 
@@ -10,13 +12,6 @@ with test_tabs
 fn missed_stars(tab: BrowserTab) -> List<Text> {
   expect tab.count(css(".receipt .star")) == 3
   tab.texts(css(".missed")).map(text => text.replace("Not earned:", "").trim())
-}
-
-fn stars_in_house(tab: BrowserTab, floor: Int) -> Int {
-  tab.click(css(".masthead button[aria-haspopup]"))
-  stars = tab.count(css(".storey:nth-last-child({floor}) .earned"))
-  tab.click("Close")
-  stars
 }
 
 test "a journey survives a reload, and can still be undone" {
