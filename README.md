@@ -60,6 +60,24 @@ The brief left these open.
 - At every width from 320 px up, the seven buttons under the hallway are whole, uncovered and at
   least 44 px each way. In a window under about 260 px high, they may have to be scrolled to.
 
+### A damaged saved game
+
+- A saved game's parts are the latest job, each job's journey and each floor's stars. One that can't
+  be read is dropped, and the rest are kept. A message above the hallway says so, until it's
+  dismissed or the page is reloaded.
+- Nothing is guessed. A journey with one unreadable move is dropped whole, with its hint. So are
+  stars outside 0 to 3, stars for no floor, and two different counts for one floor. Without its
+  latest job, the game reopens the last journey that it has, or else floor 1.
+- The parts can only be told apart while the text is a JSON object. If it's cut short or a bracket is
+  lost, the game starts afresh. If the list of stars or of journeys isn't a list, all of those go.
+- Damage that leaves a readable game can't be seen, so there's no message for a part that's missing
+  or has another allowed value. Nor is there for a readable journey with a move that the rules
+  refuse, which resumes up to that move.
+- The old text is kept in the browser's storage, under `carry-the-word-ladder.unread`, and any later
+  one with a number after that. The page can't bring it back. If there's no room for that copy,
+  nothing is saved, and the page says so.
+- A tab that was open before the damage puts back the lost parts as it last read them.
+
 ### Measuring up
 
 - Until delivery, Measure up lays a yardstick on the word's squares. It comes out with the earlier
@@ -143,8 +161,8 @@ draws and stores their answer, is only tested. The proofs don't rule out a panic
   Keeping track of what a tab has seen is only tested.
 
 The last three take the browser's storage on trust. If it's full, the page says that it couldn't
-save. If the saved game is damaged, the page starts afresh, with no stars, and doesn't say so. If
-two tabs save within a few milliseconds, one save may be lost.
+save. What's kept of a damaged saved game is only tested. If two tabs save within a few
+milliseconds, one save may be lost.
 
 ## What's checked as it runs
 
@@ -175,6 +193,12 @@ two tabs save within a few milliseconds, one save may be lost.
   model.
 - That the drawing keeps to the rules. In each floor's solution, every letter is drawn over just the
   squares that the rules look at, and the replay draws the same.
+- That damage to a saved game costs only the bad parts, and is told of. Junk is put in random parts,
+  before the page opens, while it's open and while it's asleep.
+- That the seven buttons are in reach, at some 500 sizes of window.
+- That a double press gives no hint, when it closes a dialog, moves the page or slips. It's proved
+  only that no hint is counted unless the check for a slip has passed.
+- That each round button makes its own swing, all round its rim, in two positions on floor 1.
 - The rest of what's on the screen: dragging, keys, the list of words on offer, changing jobs,
   saving, two tabs at once, the phone layouts, and that the replay's word stays in sight.
 
@@ -190,5 +214,6 @@ two tabs save within a few milliseconds, one save may be lost.
 The page uses Stet's look, icons, dialog and shortcuts. It leaves out three parts that might have
 fitted. extra/undo keeps copies of a value, but the journey is already its own history, and the
 replay needs its moves. The yardstick's Undo needs its moves too, to play them backward. Toasts
-would cover the hallway, so the movers give the messages. extra/zoomable pans on a drag and on the
-arrow keys, and here those move the word.
+would cover the hallway, so the movers give the messages. Those about the saved game have a bar of
+their own, since Stet's notice covered the buttons. extra/zoomable pans on a drag and on the arrow
+keys, and here those move the word.

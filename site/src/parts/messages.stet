@@ -3,6 +3,9 @@ import ../state/saved
 
 pub view Messages() {
   <div class="messages">
+    if saved.was_damaged {
+      <Message text="Some of your saved game couldn't be read."/>
+    }
     if saved.has_failed {
       <Message text="Your changes couldn't be saved on this device."/>
     }

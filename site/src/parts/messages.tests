@@ -142,3 +142,15 @@ test "a damaged game that there's no room to keep aside is left as it is, and ca
   expect spelling(tab) == "BUNCH" and places(tab) == across(3, 6) and stars_in_house(tab, 4) == 2
   expect tells_of_damage(tab) and tab.count(role(:alert)) == 2 and saved_game(tab) == text
 }
+
+test "a tab that was open before the damage puts back what it knew, but not over a newer part" {
+  tab = open_saved(game_text(bunch, 1))
+  newer = game_text(bunch.replace("BUNCH", "BELCH"), 1).replace("[4,2]", `[4,"x"],[5,1]`)
+  tab.store(:local, key, newer, is_heard: each(true, false))
+  tab.click("Hint")
+  settle()
+  expect spelling(tab) == "BELCH" and tells_of_damage(tab)
+  tab.reload()
+  expect spelling(tab) == "BELCH" and not tells_of_damage(tab)
+  expect stars_in_house(tab, 4) == 2 and stars_in_house(tab, 5) == 1
+}

@@ -72,14 +72,15 @@ test "the buttons are in reach whatever the window's size, and whatever the hall
   }
 }
 
-test "the message that a save has failed covers no button" {
+test "the messages about the saved game cover no button" {
   set_time_limit(120s)
   (width, height) = each((1280, 800), (640, 590), (667, 330), (320, 568))
   tab = open_sized("/?floor=1", width, height, false)
-  tab.set_storage_full(true)
+  is_full = each(true, false)
+  if is_full { tab.set_storage_full(true) } else { tab.store(:local, "carry-the-word-ladder", "x") }
   tab.press("right")
   settle()
-  expect tab.has_text(role(:alert), "couldn't be saved")
+  expect tab.has_text(role(:alert), if is_full { "couldn't be saved" } else { "couldn't be read" })
   expect_buttons_in_reach(tab, width, height)
   tab.click("Dismiss")
   tab.press("right")

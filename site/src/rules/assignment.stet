@@ -1,4 +1,5 @@
 // Names a job, in a way that fits in an address or a saved game.
+import json { Json }
 import ./floors
 import ./job { Job }
 import ./odd_jobs { Bulk }
@@ -8,6 +9,8 @@ pub type Serial = Int where 1 <= it <= last_serial
 pub const last_serial = 999_999
 
 pub type Assignment = floor(floors.Number) | odd_job(Bulk, Serial)
+
+pub Assignment is Json
 
 // Reads the parts of an address such as "?floor=3" or "?bulk=heavy&job=120".
 pub fn Assignment.read(floor: Str?, bulk: Str?, serial: Str?) -> Assignment? {

@@ -31,6 +31,8 @@ pub fn stars_for(trip: Journey, had_hint: Bool) -> List<Star> {
 // The moves are only trusted once Journey.resume has made them again.
 pub data Attempt { job: Assignment, moves: List<Move> = [], had_hint: Bool = false }
 
+pub Attempt is Json
+
 // `best` has the most stars earned on each floor, and `attempts` runs from the oldest to the
 // newest. `latest` is the job that was last opened or played, which may have no attempt.
 pub data Logbook {
@@ -51,6 +53,42 @@ pub fn Logbook.attempt_at(self, job: Assignment) -> Attempt {
 
 // A logbook from the first edition has no `latest`.
 pub fn Logbook.latest_job(self) -> Assignment? { @latest else try @attempts.last()?.job }
+
+// Takes on the parts that could be read of a newer logbook, and keeps its own for the rest.
+pub fn Logbook.with_parts(self, newer: Logbook) -> Logbook {
+  claim every floor: floors.Number {
+    result.stars_on(floor)
+      == if newer.best.has(floor) {
+        max(@stars_on(floor), newer.stars_on(floor))
+      } else {
+        @stars_on(floor)
+      }
+  }
+
+  claim every job: Assignment {
+    result.attempt_at(job) == if newer.has(job) { newer.attempt_at(job) } else { @attempt_at(job) }
+  }
+
+  var best = copy @best
+  for floor, stars in newer.best {
+    invariant every other: Int {
+      best.get(other)
+        == if newer.best.has(other) and not _rest.has(other) {
+          some(max(@stars_on(other), newer.stars_on(other)))
+        } else {
+          @best.get(other)
+        }
+    }
+
+    best[floor] = max(stars, @stars_on(floor))
+  }
+
+  Logbook {
+    best,
+    attempts: @attempts.filter(attempt => not newer.has(attempt.job)) + newer.attempts,
+    latest: if newer.latest is none { @latest } else { newer.latest },
+  }
+}
 
 // `seen` is the job's attempt as the caller last knew it. Returns false if another tab has saved a
 // different one since.
