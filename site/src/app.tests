@@ -58,6 +58,20 @@ test "Alf talks a new player through the first floor" {
   expect remark(tab).contains("all the way up")
 }
 
+test "Alf suggests Undo when there's no word that adds a hinge" {
+  tab = open("/")
+  for word in ["BUNCH", "HUNCH"] {
+    tab.click(word)
+    expect spelling(tab) == word and tab.texts(css(".adds_hinge .option")) == []
+    expect remark(tab).contains("Undo") and not remark(tab).contains("adds a hinge")
+  }
+
+  press_all(tab, "ctrl+z ctrl+z")
+  tab.click("BELCH")
+  expect remark(tab).contains("Pick a word that adds a hinge") and not remark(tab).contains("Undo")
+  expect tab.texts(css(".adds_hinge .option")) == ["BEACH", "BEECH"]
+}
+
 test "the help opens, lists the keys, and closes" {
   tab = open("/")
   tab.click("How to play")
