@@ -53,6 +53,8 @@ The brief left these open.
 - Tabs that have the same job open share one journey, and its hints. A tab that slept through
   another's moves catches up with them in place of making its own. The browser has no lock, so of
   two saves within a few milliseconds, one may be lost.
+- On floor 1, Alf says to pick a word that adds a hinge only when one is listed, and otherwise
+  suggests Undo.
 - An address that names no job reopens the latest one, and changes to that job's own.
 - An odd job's address always gives the same hallway. It holds only a bulk and a number, so that
   depends on the words and their order, the generator, the rules and how the solver breaks ties. To
@@ -199,6 +201,7 @@ milliseconds, one save may be lost.
 - That a double press gives no hint, when it closes a dialog, moves the page or slips. It's proved
   only that no hint is counted unless the check for a slip has passed.
 - That each round button makes its own swing, all round its rim, in two positions on floor 1.
+- That Alf's advice on adding a hinge can be followed, for every five-letter word lying straight.
 - The rest of what's on the screen: dragging, keys, the list of words on offer, changing jobs,
   saving, two tabs at once, the phone layouts, and that the replay's word stays in sight.
 

@@ -5,6 +5,7 @@ import ../rules/floors
 import ../rules/hallway { Hallway }
 import ../rules/journey { Journey }
 import ../rules/load { Load, Move, Refusal }
+import ../rules/options
 import ../rules/pose { Carry, End, Obstacle }
 import ../rules/words
 import ../rules/yardstick { Yardstick }
@@ -35,8 +36,10 @@ fn coaching(load: Load) -> Str {
     "Lovely. Get one end into the stairwell, and then swing the other in behind it."
   } else if words.is_hinge(load.word, 2) {
     "Now it bends in the middle. Slide that vowel under the stairs, and press a round button to swing."
-  } else {
+  } else if options.for_load(load).any(option => option.effect == :adds_hinge) {
     "It only bends at a vowel, and this corner needs one in the middle. Pick a word that adds a hinge."
+  } else {
+    "This corner needs a vowel in the middle, and no change here gives one. Press Undo to go back."
   }
 }
 
