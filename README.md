@@ -60,7 +60,7 @@ The brief left these open.
   depends on the words and their order, the generator, the rules and how the solver breaks ties. To
   change any of those, give the new hallways addresses of their own.
 - At every width from 320 px up, the seven buttons under the hallway are whole, uncovered and at
-  least 44 px each way. In a window under about 260 px high, they may have to be scrolled to.
+  least 44 px each way. In a window under about 300 px high, they may have to be scrolled to.
 
 ### A damaged saved game
 
@@ -70,8 +70,8 @@ The brief left these open.
 - Nothing is guessed. A journey with one unreadable move is dropped whole, with its hint. So are
   stars outside 0 to 3, stars for no floor, and two different counts for one floor. Without its
   latest job, the game reopens the last journey that it has, or else floor 1.
-- The parts can only be told apart while the text is a JSON object. If it's cut short or a bracket is
-  lost, the game starts afresh. If the list of stars or of journeys isn't a list, all of those go.
+- The parts can only be told apart while the text is a JSON object. If it's cut short or a bracket
+  is lost, the game starts afresh. If the stars or the journeys aren't a list, all of those go.
 - Damage that leaves a readable game can't be seen, so there's no message for a part that's missing
   or has another allowed value. Nor is there for a readable journey with a move that the rules
   refuse, which resumes up to that move.
