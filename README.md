@@ -116,6 +116,14 @@ The brief left these open.
 - After delivery, pressing a word goes to that point in the replay. The nearest words are plain
   text.
 
+## Known limits
+
+- Odd jobs whose moves were all undone still count among the twenty, and can push out a journey that
+  has moves.
+- On a phone's side, the refusal of a locked word in the list of changes can be above the screen.
+- `[` and `]` do nothing with Alt or Option held, which some keyboards need to type them.
+- A round button can cover a square of a folded yardstick. The row of marks still works.
+
 ## What's proved
 
 These are proved of the game's rules, in rules/. That the page asks them the right question, and
