@@ -223,6 +223,19 @@ test "so does a finger" {
   expect places(tab) == across(1, 6)
 }
 
+test "a mover who's clicked while the yardstick is out says what dragging does" {
+  tab = open("/")
+  tab.click("Measure up")
+  for (name, x) in [("Alf", 0.2), ("Zoe", 5.8)] {
+    hold(tab, x, 6.0)
+    tab.pointer_up()
+    expect remark(tab)
+      == "{name}: Drag me round a mark to swing my end. To slide the yardstick, drag a square."
+  }
+
+  expect yardstick(tab) == across(1, 6) and marks(tab) == ""
+}
+
 test "a drag that began on the yardstick doesn't go on to move the word" {
   tab = open("/")
   tab.click("Measure up")

@@ -1,6 +1,6 @@
 import json
-import test_tabs { BrowserTab, css, open_blank_tab, wait }
-import ../helpers { across, carry_beach_upstairs, open, places, press_all, settle, spelling }
+import test_tabs { BrowserTab, becomes_true, css, open_blank_tab, wait }
+import ../helpers { across, carry_beach_upstairs, open, places, press_all, settle, spelling, stars }
 import ../rules/load { Move }
 import ../rules/logbook { Attempt, Logbook }
 import ../rules/words
@@ -48,6 +48,16 @@ test "the receipt has the totals, and the list has every word" {
   expect tab.texts(css(".ladder li")) == ["BENCH", "BEACH", "PEACH"]
 }
 
+test "the receipt remarks on a word that arrives as it was ordered" {
+  tab = open("/")
+  press_all(tab, "right right right right right 3 a , [ n up up up up")
+  settle()
+  expect tab.is_visible("They ordered BENCH, and somehow that's what they got.")
+  expect tab.texts(css(".totals")) == ["2 changes · par 1 · 13 moves"]
+  expect tab.texts(css(".ladder li")) == ["BENCH", "BEACH", "BENCH"]
+  expect stars(tab) == ["Delivered", "No hints"]
+}
+
 test "the replay runs to the end by itself, and Play starts it again" {
   tab = delivered_by_way_of(["BEACH", "PEACH"])
   expect tab.is_visible("Pause")
@@ -60,6 +70,20 @@ test "the replay runs to the end by itself, and Play starts it again" {
   tab.click("Pause")
   wait(2s)
   expect tab.is_visible("Move 1 of 13") and current_rung(tab) == ["BEACH"]
+}
+
+test "a long journey's replay is hurried, to take twenty seconds" {
+  set_time_limit(120s)
+  tab = open("/")
+  press_all(tab, "left right ".repeat(100))
+  press_all(tab, "right right right right right 3 a , [ up up up up")
+
+  // The replay begins once the drawing has caught up with the keys.
+  expect becomes_true(10s, () => tab.is_visible("Delivered"))
+  wait(19s)
+  expect tab.is_visible("Pause") and not tab.is_visible("Move 212 of 212")
+  wait(2s)
+  expect tab.is_visible("Play") and tab.is_visible("Move 212 of 212")
 }
 
 test "the list always marks the word that the replay is showing" {

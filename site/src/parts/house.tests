@@ -1,5 +1,5 @@
 import test_tabs { css, open_tab }
-import ../helpers { carry_beach_upstairs, open, places, settle, spelling }
+import ../helpers { carry_beach_upstairs, open, places, remark, settle, spelling }
 import ../rules/odd_jobs
 
 with test_tabs
@@ -52,6 +52,13 @@ test "each bulk's button takes a job of that bulk, and a new one every time" {
     expect spelling(tab).size == letters and tab.address().starts_with("/?bulk={bulk}&job=")
     expect addresses.add(tab.address())
   }
+}
+
+test "an odd job is named in the page's title, and Alf says that its word won't go" {
+  set_time_limit(120s)
+  tab = open("/?bulk=small&job=1")
+  expect tab.title() == "Small job 1 · Carry the Word Ladder"
+  expect remark(tab) == "Alf: I've measured it. It'll go, but not as SWING."
 }
 
 test "an odd job's address gives a friend the same hallway" {

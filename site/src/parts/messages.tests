@@ -57,6 +57,18 @@ test "if nothing can be read, the game starts afresh and says so" {
   expect tab.count(css(".storey")) == 12 and tab.count(css(".storey .earned")) == 0
 }
 
+test "a second damaged game is kept aside too, and doesn't replace the first" {
+  tab = open_saved("nonsense")
+  tab.press("right")
+  tab.store(:local, key, "rubbish", is_heard: each(true, false))
+  tab.reload()
+  settle()
+  tab.press("right")
+  expect tells_of_damage(tab) and spelling(tab) == "BENCH" and places(tab) == across(2, 6)
+  expect tab.stored(:local, "{key}.unread") == "nonsense"
+  expect tab.stored(:local, "{key}.unread.2") == "rubbish"
+}
+
 const junk: List<Text> = [`"x"`, `44`, `-1`, `1.5`, `1e999`, `[[]]`, `{"a":1,"a":2}`, `"\ud800"`]
 
 // One time in four, this writes junk in place of the JSON, or of one of these values in it.

@@ -45,11 +45,38 @@ test "a number picks a letter, and typing replaces it" {
   expect spelling(tab) == "BEACH"
 }
 
+test "the words that change the picked letter are ringed, until it's let go" {
+  tab = open("/")
+  tab.press("3")
+  expect tab.texts(css(".option.picked")) == ["BEACH", "BEECH", "BELCH"]
+  tab.press("2")
+  expect tab.texts(css(".option.picked")) == ["BUNCH"]
+  expect tab.texts(css(".letter:has(.picked)")) == ["E"]
+  tab.press("2")
+  expect tab.count(css(".option.picked")) == 0 and tab.count(css(".word .picked")) == 0
+}
+
 test "the word won't bend at a consonant" {
   tab = open("/")
   press_all(tab, "right right right right right 3 ,")
   expect places(tab) == across(6, 6)
   expect remark(tab) == "Zoe: N is a consonant. It only bends at a vowel."
+}
+
+test "the word won't swing from a vowel on its end" {
+  tab = open("/")
+  press_all(tab, "3 a 1 p 5 e")
+  expect spelling(tab) == "PEACE" and tab.texts(css(".totals")) == ["3 changes · par 1"]
+  tab.press("[")
+  expect remark(tab) == "Alf: That E is on the end, so there's nothing to swing from it."
+  expect places(tab) == across(1, 6)
+}
+
+test "the word won't fold onto itself" {
+  tab = open("/")
+  press_all(tab, "right right right right right 3 a , ,")
+  expect remark(tab) == "Zoe: It won't fold onto itself."
+  expect places(tab) == [(6, 6), (7, 6), (8, 6), (8, 5), (8, 4)]
 }
 
 test "a bent vowel can be swapped for a vowel, and for a consonant only once it's straight" {
