@@ -1,4 +1,10 @@
-import test_tabs { BoundingBox, BrowserTab, css, open_blank_tab, open_tab, role, wait }
+import json
+import test_tabs { BoundingBox, BrowserTab, css, open_blank_tab, open_tab, wait }
+import ./rules/load { Move }
+import ./rules/logbook { Attempt, Logbook }
+
+// This isn't taken from the page, since a page that changed its key would lose every saved game.
+pub const storage_key = "carry-the-word-ladder"
 
 pub fn open(address: Str) -> BrowserTab {
   tab = open_tab(address)
@@ -10,6 +16,14 @@ pub fn open_sized(address: Str, width: Int, height: Int, has_touch: Bool) -> Bro
   tab = open_blank_tab()
   if has_touch { tab.add_touch_screen() }
   tab.resize(width, height)
+  tab.visit(address)
+  settle()
+  tab
+}
+
+pub fn open_saved(text: Str, address: Str = "/?floor=1") -> BrowserTab {
+  tab = open_blank_tab()
+  store_game(tab, text)
   tab.visit(address)
   settle()
   tab
@@ -77,7 +91,24 @@ pub fn stars_in_house(tab: BrowserTab, floor: Int) -> Int {
   stars
 }
 
-pub fn saved_game(tab: BrowserTab) -> Text? { tab.stored(:local, "carry-the-word-ladder") }
+pub fn saved_game(tab: BrowserTab) -> Text? { tab.stored(:local, storage_key) }
+
+pub fn saved_logbook(tab: BrowserTab) -> Logbook {
+  json.decode<Logbook>(saved_game(tab) else panic("nothing is saved"))
+}
+
+// The text of a saved game that has just these journeys.
+pub fn game_with(attempts: [Attempt]) -> Text { json.encode(Logbook { attempts }) }
+
+// An open page takes this as another tab's save. One that's asleep doesn't hear of it.
+pub fn store_game(tab: BrowserTab, text: Str?, is_heard: Bool = true) {
+  tab.store(:local, storage_key, text, is_heard: is_heard)
+}
+
+// Another tab makes this move on the first floor, from the start, while this one is asleep.
+pub fn sleep_through(tab: BrowserTab, move: Move) {
+  store_game(tab, game_with([Attempt { job: :floor(1), moves: [move] }]), is_heard: false)
+}
 
 pub fn press_all(tab: BrowserTab, keys: Str) {
   for key in keys.words() { tab.press(key) }

@@ -1,6 +1,8 @@
-import json
 import test_tabs { BrowserTab, becomes_true, css, open_blank_tab, wait }
-import ../helpers { across, carry_beach_upstairs, open, places, press_all, settle, spelling, stars }
+import ../helpers {
+  across, carry_beach_upstairs, game_with, open, places, press_all, settle, spelling, stars,
+  store_game,
+}
 import ../rules/load { Move }
 import ../rules/logbook { Attempt, Logbook }
 import ../rules/words
@@ -143,10 +145,7 @@ test "the replay and the word that it has reached show together, on any screen, 
   tab = open_blank_tab()
   tab.resize(width, height)
   tab.set_reduced_motion(true)
-  tab.store(:local, "carry-the-word-ladder", json.encode(Logbook {
-    attempts: [Attempt { job: :floor(12), moves }],
-  }))
-
+  store_game(tab, game_with([Attempt { job: :floor(12), moves }]))
   tab.visit("/")
   settle()
   rung = css(".ladder [aria-current]")
@@ -185,10 +184,7 @@ test "a delivery that arrives from another tab is replayed from its own beginnin
   tab = delivered_by_way_of(["BEACH", "PEACH", "REACH"])
   wait(2s)
   moves = Assignment.floor(1).job()?.solution else panic("it can't be offered")
-  tab.store(:local, "carry-the-word-ladder", json.encode(Logbook {
-    attempts: [Attempt { job: :floor(1), moves }],
-  }))
-
+  store_game(tab, game_with([Attempt { job: :floor(1), moves }]))
   wait(50ms)
   expect tab.is_visible("Move 0 of 12")
   wait(5s)
@@ -203,10 +199,7 @@ test "the top floor leads on to an odd job, and an odd job to another of its bul
   )
   moves = job.job()?.solution else panic("it can't be offered")
   tab = open("/")
-  tab.store(:local, "carry-the-word-ladder", json.encode(Logbook {
-    attempts: [Attempt { job, moves }],
-  }))
-
+  store_game(tab, game_with([Attempt { job, moves }]))
   tab.visit("/")
   settle()
   expect tab.count(css(".receipt .earned")) == 3

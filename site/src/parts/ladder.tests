@@ -1,11 +1,9 @@
-import json
 import random
 import test_tabs { BrowserTab, css }
 import ../helpers {
-  across, carry_beach_upstairs, open, open_sized, places, press_all, remark, saved_game, settle,
-  spelling, stars, way,
+  across, carry_beach_upstairs, open, open_sized, places, press_all, remark, saved_game,
+  saved_logbook, settle, sleep_through, spelling, stars, way,
 }
-import ../rules/logbook { Attempt, Logbook }
 
 with test_tabs
 
@@ -138,8 +136,7 @@ test "a pressed word reaches other tabs, the saved game and the replay, and isn'
 test "a tab that slept through another's moves catches up, in place of changing to the word" {
   tab = open("/")
   press_all(tab, "3 a")
-  newer = Logbook { attempts: [Attempt { job: :floor(1), moves: [:respell("BUNCH")] }] }
-  tab.store(:local, "carry-the-word-ladder", json.encode(newer), is_heard: false)
+  sleep_through(tab, :respell("BUNCH"))
   tab.click(in_ladder(1))
   expect your_ladder(tab) == "BENCH BUNCH"
 }
@@ -177,7 +174,7 @@ test "whichever word is pressed, it's one change at most, moves no letter and is
     expected = model_press(word, squares, listed[chosen])
     expect spelling(tab) == expected and places(tab) == squares
     expect your_ladder(tab) == if expected == word { rungs } else { "{rungs} {expected}" }
-    book = json.decode<Logbook>(saved_game(tab) else panic("nothing is saved"))
+    book = saved_logbook(tab)
     expect book.has(:floor(1)) and not book.attempt_at(:floor(1)).had_hint
   }
 }

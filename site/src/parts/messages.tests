@@ -1,27 +1,18 @@
-import json
 import random
 import test_tabs { BrowserTab, css, open_blank_tab, role }
 import ../helpers {
-  across, go_to_floor, places, press_all, saved_game, settle, spelling, stars_in_house,
+  across, go_to_floor, open_saved, places, press_all, saved_game, saved_logbook, settle, spelling,
+  stars_in_house, storage_key, store_game,
 }
 import ../rules/assignment { Assignment }
 import ../rules/logbook { Attempt, Logbook }
 
 with test_tabs
 
-const key = "carry-the-word-ladder"
 const bunch = `{"job":{"floor":1},"moves":[{"respell":"BUNCH"}],"had_hint":false}`
 
 fn game_text(attempts: Str, latest_floor: Int) -> Text {
   `{"best":[[1,3],[4,2]],"attempts":[` + attempts + `],"latest":{"floor":` + "{latest_floor}" + `}}`
-}
-
-fn open_saved(text: Str, address: Str = "/?floor=1") -> BrowserTab {
-  tab = open_blank_tab()
-  tab.store(:local, key, text)
-  tab.visit(address)
-  settle()
-  tab
 }
 
 fn tells_of_damage(tab: BrowserTab) -> Bool {
@@ -34,7 +25,8 @@ test "a latest job that can't be read costs no star and no journey, and is told 
   tab = open_saved(text)
   expect spelling(tab) == "BUNCH" and stars_in_house(tab, 1) == 3 and stars_in_house(tab, 4) == 2
   expect tells_of_damage(tab) == (latest_floor == 44)
-  expect tab.stored(:local, "{key}.unread") == if latest_floor == 44 { some(text) } else { none }
+  expect tab.stored(:local, "{storage_key}.unread")
+    == if latest_floor == 44 { some(text) } else { none }
 
   tab.press("right")
   tab.reload()
@@ -52,7 +44,7 @@ test "a journey that can't be read costs only itself" {
 test "if nothing can be read, the game starts afresh and says so" {
   tab = open_saved("nonsense", address: "/")
   expect spelling(tab) == "BENCH" and tells_of_damage(tab)
-  expect tab.stored(:local, "{key}.unread") == "nonsense"
+  expect tab.stored(:local, "{storage_key}.unread") == "nonsense"
   tab.click("Floor 1. Choose a job")
   expect tab.count(css(".storey")) == 12 and tab.count(css(".storey .earned")) == 0
 }
@@ -60,13 +52,13 @@ test "if nothing can be read, the game starts afresh and says so" {
 test "a second damaged game is kept aside too, and doesn't replace the first" {
   tab = open_saved("nonsense")
   tab.press("right")
-  tab.store(:local, key, "rubbish", is_heard: each(true, false))
+  store_game(tab, "rubbish", is_heard: each(true, false))
   tab.reload()
   settle()
   tab.press("right")
   expect tells_of_damage(tab) and spelling(tab) == "BENCH" and places(tab) == across(2, 6)
-  expect tab.stored(:local, "{key}.unread") == "nonsense"
-  expect tab.stored(:local, "{key}.unread.2") == "rubbish"
+  expect tab.stored(:local, "{storage_key}.unread") == "nonsense"
+  expect tab.stored(:local, "{storage_key}.unread.2") == "rubbish"
 }
 
 const junk: List<Text> = [`"x"`, `44`, `-1`, `1.5`, `1e999`, `[[]]`, `{"a":1,"a":2}`, `"\ud800"`]
@@ -118,9 +110,7 @@ test "whichever parts are damaged, and whenever, the rest are kept and the playe
   (timing, seed) = (each(Timing.all), each(1..=12))
   (text, rest, is_whole) = damaged_game(seed * 3 + Int(timing))
   tab = open_saved(if timing == :before_opening { text } else { "\{}" })
-  if timing != :before_opening {
-    tab.store(:local, key, text, is_heard: timing == :while_open)
-  }
+  if timing != :before_opening { store_game(tab, text, is_heard: timing == :while_open) }
 
   settle()
   if timing != :while_asleep {
@@ -129,12 +119,12 @@ test "whichever parts are damaged, and whenever, the rest are kept and the playe
   }
 
   tab.press("right")
-  kept = json.decode<Logbook>(saved_game(tab) else panic("nothing is saved"))
+  kept = saved_logbook(tab)
   played = Attempt { job: :floor(1), moves: [:carry(:slide(:right))] }
   expect kept.attempts == rest.attempts + [played]
   expect every floor in 1..=12 { kept.stars_on(floor) == rest.stars_on(floor) }
   expect tells_of_damage(tab) == not is_whole
-  expect tab.stored(:local, "{key}.unread") == if is_whole { none } else { some(text) }
+  expect tab.stored(:local, "{storage_key}.unread") == if is_whole { none } else { some(text) }
 }
 
 test "the bare address opens the latest job, whatever else is damaged" {
@@ -146,7 +136,7 @@ test "the bare address opens the latest job, whatever else is damaged" {
 test "a damaged game that there's no room to keep aside is left as it is, and can be played" {
   text = game_text(bunch, 44)
   tab = open_blank_tab()
-  tab.store(:local, key, text)
+  store_game(tab, text)
   tab.set_storage_full(true)
   tab.visit("/?floor=1")
   settle()
@@ -158,7 +148,7 @@ test "a damaged game that there's no room to keep aside is left as it is, and ca
 test "a tab that was open before the damage puts back what it knew, but not over a newer part" {
   tab = open_saved(game_text(bunch, 1))
   newer = game_text(bunch.replace("BUNCH", "BELCH"), 1).replace("[4,2]", `[4,"x"],[5,1]`)
-  tab.store(:local, key, newer, is_heard: each(true, false))
+  store_game(tab, newer, is_heard: each(true, false))
   tab.click("Hint")
   settle()
   expect spelling(tab) == "BELCH" and tells_of_damage(tab)

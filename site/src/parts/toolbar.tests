@@ -1,6 +1,6 @@
 import random
 import test_tabs { BrowserTab, css, role }
-import ../helpers { across, open_sized, places, remark, settle }
+import ../helpers { across, open_sized, places, remark, settle, store_game }
 
 with test_tabs
 
@@ -77,7 +77,7 @@ test "the messages about the saved game cover no button" {
   (width, height) = each((1280, 800), (640, 590), (667, 330), (320, 568))
   tab = open_sized("/?floor=1", width, height, false)
   is_full = each(true, false)
-  if is_full { tab.set_storage_full(true) } else { tab.store(:local, "carry-the-word-ladder", "x") }
+  if is_full { tab.set_storage_full(true) } else { store_game(tab, "x") }
   tab.press("right")
   settle()
   expect tab.has_text(role(:alert), if is_full { "couldn't be saved" } else { "couldn't be read" })

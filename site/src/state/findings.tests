@@ -1,10 +1,8 @@
-import json
 import test_tabs { BrowserTab, css }
 import ../helpers {
-  carry_beach_upstairs, go_to_floor, mark, marks, open, places, press_all, settle, spelling, stars,
-  way, yardstick,
+  carry_beach_upstairs, go_to_floor, mark, marks, open, places, press_all, settle, sleep_through,
+  spelling, stars, way, yardstick,
 }
-import ../rules/logbook { Attempt, Logbook }
 
 with test_tabs
 
@@ -152,8 +150,7 @@ test "Show the way costs its star through Start over, Undo and other tabs, just 
 
 test "a tab that slept through another's moves catches up, and shows no ladder for free" {
   tab = marked(1, [3])
-  newer = Logbook { attempts: [Attempt { job: :floor(1), moves: [:carry(:slide(:right))] }] }
-  tab.store(:local, "carry-the-word-ladder", json.encode(newer), is_heard: false)
+  sleep_through(tab, :carry(:slide(:right)))
   tab.click("Show the way")
   expect yardstick(tab) == [] and places(tab)[0] == (2, 6) and way(tab) == ""
   tab.click("Show the way")

@@ -2,7 +2,7 @@ import random
 import test_tabs { BrowserTab, css }
 import ../helpers {
   across, carry_beach_upstairs, go_to_floor, mark, marks, open, place_of, places, press_all, remark,
-  settle, spelling, yardstick,
+  saved_game, settle, spelling, yardstick,
 }
 
 with test_tabs
@@ -197,14 +197,14 @@ test "whatever is done with the yardstick, the journey, its Undo and its stars s
   press_all(tab, "right right right right right 3 a ,")
   bent = places(tab)
   if has_started_over { tab.click("Start over") }
-  (squares, stored) = (places(tab), tab.stored(:local, "carry-the-word-ladder"))
+  (squares, stored) = (places(tab), saved_game(tab))
 
   keys = "left right right up down [ ] , . / / 1 2 3 4 e n ctrl+z ctrl+z".words().list()
   for _ in 0..3 {
     tab.press("=")
     for _ in 0..25 { tab.press(keys[rng.below(keys.size)]) }
     tab.press("escape")
-    expect places(tab) == squares and tab.stored(:local, "carry-the-word-ladder") == stored
+    expect places(tab) == squares and saved_game(tab) == stored
   }
 
   if has_started_over { tab.click("Undo") }

@@ -1,8 +1,8 @@
-import json
 import random
 import test_tabs { BrowserTab, css, open_blank_tab }
 import ../helpers {
-  across, carry_beach_upstairs, open, places, press_all, settle, spelling, stars_in_house,
+  across, carry_beach_upstairs, game_with, open, open_saved, places, press_all, saved_game, settle,
+  sleep_through, spelling, stars_in_house, store_game,
 }
 import ../rules/assignment { Serial }
 import ../rules/logbook { Attempt, Logbook }
@@ -35,30 +35,26 @@ test "each floor keeps its own journey, and the bare address opens the latest" {
   expect spelling(tab) == "BUNCH"
 }
 
-// Saves this journey, and then a move in each of nineteen odd jobs.
-fn open_after_nineteen_more(oldest: Attempt) -> BrowserTab {
+// A saved game with this journey, and then a move in each of nineteen odd jobs.
+fn with_nineteen_more(oldest: Attempt) -> Text {
   later = List.filled_by(19, i => Attempt {
     job: :odd_job(:small, Serial(100 + i)),
     moves: [:carry(:slide(:up))],
   })
 
-  tab = open_blank_tab()
-  tab.store(:local, "carry-the-word-ladder", json.encode(Logbook { attempts: [oldest] + later }))
-  tab
+  game_with([oldest] + later)
 }
 
 test "looking at a job doesn't cost another its journey" {
-  tab = open_after_nineteen_more(Attempt { job: :odd_job(:small, 1), moves: [:respell("STING")] })
-  tab.visit("/?bulk=small&job=2")
-  settle()
+  game = with_nineteen_more(Attempt { job: :odd_job(:small, 1), moves: [:respell("STING")] })
+  tab = open_saved(game, address: "/?bulk=small&job=2")
   tab.visit("/?bulk=small&job=1")
   expect spelling(tab) == "STING"
 }
 
 test "playing odd jobs doesn't cost a floor its journey" {
-  tab = open_after_nineteen_more(Attempt { job: :floor(1), moves: [:respell("BUNCH")] })
-  tab.visit("/?bulk=small&job=1")
-  settle()
+  game = with_nineteen_more(Attempt { job: :floor(1), moves: [:respell("BUNCH")] })
+  tab = open_saved(game, address: "/?bulk=small&job=1")
   tab.click("STING")
   tab.visit("/?floor=1")
   expect spelling(tab) == "BUNCH"
@@ -270,11 +266,7 @@ test "the game goes on when nothing can be saved, or what was saved is erased" {
   is_full = each(true, false)
   tab = open("/")
   tab.press("right")
-  if is_full {
-    tab.set_storage_full(true)
-  } else {
-    tab.store(:local, "carry-the-word-ladder", none)
-  }
+  if is_full { tab.set_storage_full(true) } else { store_game(tab, none) }
 
   tab.press("right")
   tab.click("BEACH")
@@ -304,8 +296,7 @@ test "a hint in one tab costs its star in another" {
 test "a tab that slept through another's moves can't save over them" {
   tab = open("/")
   tab.press("right")
-  newer = Logbook { attempts: [Attempt { job: :floor(1), moves: [:respell("BUNCH")] }] }
-  tab.store(:local, "carry-the-word-ladder", json.encode(newer), is_heard: false)
+  sleep_through(tab, :respell("BUNCH"))
   tab.click(each("Slide right", "BEACH", "Undo", "Start over", "Hint"))
   expect spelling(tab) == "BUNCH" and places(tab) == across(1, 6)
   expect tab.count(css(".hinted")) == 0
@@ -321,7 +312,7 @@ test "a saved game that's damaged or breaks the rules can't put the word anywher
     `{"attempts":[{"job":{"floor":1},"moves":[{"carry":{"swing":{"hinge":77,"end":"last","turn":"clockwise"}}}]}]}`,
   )
   tab = open("/")
-  tab.store(:local, "carry-the-word-ladder", text)
+  store_game(tab, text)
   tab.visit("/")
   expect spelling(tab) == "BENCH" and places(tab) == across(1, 6)
 }
@@ -336,11 +327,11 @@ const first_edition = `{"best":[[1,3],[4,2]],"attempts":[`
 
 test "a game that was saved by the first edition resumes where it was left" {
   tab = open("/")
-  tab.store(:local, "carry-the-word-ladder", first_edition)
+  store_game(tab, first_edition)
   tab.visit("/")
   expect spelling(tab) == "STING" and places(tab) == [(2, 2), (1, 2), (0, 2), (0, 3), (0, 4)]
   expect stars_in_house(tab, 1) == 3 and stars_in_house(tab, 4) == 2
   tab.visit("/?floor=1")
   expect spelling(tab) == "BUNCH" and places(tab) == across(2, 6)
-  expect tab.stored(:local, "carry-the-word-ladder")?.contains(`"had_hint":true`) == true
+  expect saved_game(tab)?.contains(`"had_hint":true`) == true
 }
