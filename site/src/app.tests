@@ -1,5 +1,5 @@
 import test_tabs { css, wait }
-import ./helpers { across, open, place_of, places, press_all, remark, spelling }
+import ./helpers { across, open, place_of, places, press_all, remark, slide_to_corner, spelling }
 
 with test_tabs
 
@@ -14,7 +14,8 @@ test "the buttons and the arrow keys slide the word" {
   tab = open("/")
   tab.click("Slide left")
   expect places(tab) == across(0, 6)
-  press_all(tab, "right right right right right right down")
+  slide_to_corner(tab)
+  press_all(tab, "right down")
   expect places(tab) == across(6, 7)
   tab.click("Slide up")
   expect places(tab) == across(6, 6)
@@ -48,7 +49,7 @@ test "Undo takes back one move, and Start over takes back all of them" {
 test "Alf talks a new player through the first floor" {
   tab = open("/")
   expect remark(tab).contains("Drag it along the hall")
-  press_all(tab, "right right right right right")
+  slide_to_corner(tab)
   expect remark(tab).contains("Pick a word that adds a hinge")
   press_all(tab, "3 a")
   expect remark(tab).contains("press a round button")

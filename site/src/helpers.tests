@@ -51,6 +51,13 @@ fn places_of(tab: BrowserTab, selector: Str) -> List<(Int, Int)> {
   )
 }
 
+// Which letter is picked, counting from 1.
+pub fn picked(tab: BrowserTab) -> Int? {
+  List
+    .filled_by(7, at => at + 1)
+    .first_where(number => tab.count(css(".letter:nth-of-type({number}) .picked")) > 0)
+}
+
 // The marked squares, counted from 1, as in "2 4".
 pub fn marks(tab: BrowserTab) -> Text { tab.texts(css(".marks [aria-pressed=true]")).join(" ") }
 
@@ -133,8 +140,25 @@ pub fn press_at(tab: BrowserTab, point: (F64, F64), is_touch: Bool) {
   }
 }
 
-// Takes a word that's hinged in the middle up the first floor's stairs, in 11 moves.
+// On the first floor, this leaves the middle letter under the stairs.
+pub fn slide_to_corner(tab: BrowserTab) { press_all(tab, "right ".repeat(5)) }
+
+// Opens the first floor, slides BENCH to the corner, and presses these keys. The moves are still
+// being drawn when it returns.
+pub fn at_the_corner(keys: Str = "") -> BrowserTab {
+  tab = open("/")
+  slide_to_corner(tab)
+  press_all(tab, keys)
+  tab
+}
+
+// Takes a straight word that's hinged in the middle up the first floor's stairs. From the start,
+// that's 11 moves.
 pub fn carry_beach_upstairs(tab: BrowserTab) {
-  press_all(tab, "right right right right right 3 , [ up up up up")
+  slide_to_corner(tab)
+
+  // Pressing a picked letter's number would let go of it.
+  if picked(tab) != 3 { tab.press("3") }
+  press_all(tab, ", [ up up up up")
   settle()
 }

@@ -1,6 +1,7 @@
 import test_tabs { BrowserTab, css }
 import ../helpers {
-  across, mark, marks, open, place_of, places, press_all, remark, settle, spelling, yardstick,
+  across, at_the_corner, mark, marks, open, place_of, places, press_all, remark, settle, spelling,
+  yardstick,
 }
 
 with test_tabs
@@ -16,16 +17,15 @@ fn hold(tab: BrowserTab, x: F64, y: F64) {
 }
 
 // BEACH lies from (6, 6) to (10, 6), with its A under the stairs.
-fn at_the_corner() -> BrowserTab {
-  tab = open("/")
-  press_all(tab, "right right right right right")
+fn beach_at_the_corner() -> BrowserTab {
+  tab = at_the_corner()
   tab.click("BEACH")
   settle()
   tab
 }
 
 test "there's a handle at the end of each swing that's clear, and nowhere else" {
-  tab = at_the_corner()
+  tab = beach_at_the_corner()
   expected = [
     ("Swing Alf counterclockwise around letter 2, E", (7, 7)),
     ("Swing Zoe counterclockwise around letter 3, A", (8, 4)),
@@ -37,7 +37,7 @@ test "there's a handle at the end of each swing that's clear, and nowhere else" 
 }
 
 test "a handle shows its swing as a ghost, and makes it when it's clicked" {
-  tab = at_the_corner()
+  tab = beach_at_the_corner()
   tab.hover("Swing Zoe counterclockwise around letter 3, A")
   expect tab.texts(css(".ghost-word text")) == ["C", "H"]
   expect place_of(tab, css(".ghost-word g:last-of-type")) == (8, 4)
@@ -47,7 +47,7 @@ test "a handle shows its swing as a ghost, and makes it when it's clicked" {
 }
 
 test "a ghost goes when a key changes the word under the pointer" {
-  tab = at_the_corner()
+  tab = beach_at_the_corner()
   tab.hover("Swing Zoe counterclockwise around letter 3, A")
   expect tab.count(css(".ghost-word")) == 1
   press_all(tab, "3 n")
@@ -57,7 +57,7 @@ test "a ghost goes when a key changes the word under the pointer" {
 test "two handles on one square can each be clicked" {
   set_time_limit(120s)
   (width, height) = each((1280, 800), (390, 800))
-  tab = at_the_corner()
+  tab = beach_at_the_corner()
   tab.resize(width, height)
   tab.click("Swing Alf counterclockwise around letter 3, A")
   expect places(tab)[0] == (8, 8)
@@ -92,7 +92,7 @@ test "a click on a letter picks it" {
 }
 
 test "dragging a mover swings their end when the pointer lets go" {
-  tab = at_the_corner()
+  tab = beach_at_the_corner()
   hold(tab, 5.2, 6.0)
   point_at(tab, 7.0, 7.0)
   expect tab.texts(css(".ghost-word text")) == ["B"] and places(tab) == across(6, 6)
@@ -102,7 +102,7 @@ test "dragging a mover swings their end when the pointer lets go" {
 }
 
 test "a mover who's dragged back to where they were stays put, and says what dragging does" {
-  tab = at_the_corner()
+  tab = beach_at_the_corner()
   hold(tab, 5.2, 6.0)
   point_at(tab, 7.0, 7.0)
   point_at(tab, 5.5, 6.0)
@@ -112,7 +112,7 @@ test "a mover who's dragged back to where they were stays put, and says what dra
 }
 
 test "a mover who's dragged into a wall shows it, and refuses" {
-  tab = at_the_corner()
+  tab = beach_at_the_corner()
   hold(tab, 5.2, 6.0)
   point_at(tab, 7.0, 5.0)
   expect place_of(tab, css(".ghost-word.blocked .cross")) == (7, 5)
@@ -122,7 +122,7 @@ test "a mover who's dragged into a wall shows it, and refuses" {
 }
 
 test "a touch that's interrupted swings nothing" {
-  tab = at_the_corner()
+  tab = beach_at_the_corner()
   tab.finger_down(board, 312.0, 360.0)
   tab.finger_move(board, 420.0, 420.0)
   expect tab.count(css(".ghost-word")) == 1
@@ -161,7 +161,7 @@ test "a drag ends as it would alone, wherever a second finger comes and goes" {
 
   // The second lands on a letter, on Zoe, on a handle or on the floor.
   stray = each((540.0, 360.0), (645.0, 360.0), (480.0, 240.0), (600.0, 300.0))
-  tab = at_the_corner()
+  tab = beach_at_the_corner()
   tab.finger_down(board, from.0, from.1)
   for wanders in [false, true] {
     tab.finger_down(board, stray.0, stray.1, finger: 2)

@@ -1,7 +1,7 @@
 import test_tabs { BrowserTab, becomes_true, css, open_blank_tab, wait }
 import ../helpers {
-  across, carry_beach_upstairs, game_with, open, places, press_all, settle, spelling, stars,
-  store_game,
+  across, at_the_corner, carry_beach_upstairs, game_with, open, places, press_all, settle,
+  slide_to_corner, spelling, stars, store_game,
 }
 import ../rules/load { Move }
 import ../rules/logbook { Attempt, Logbook }
@@ -35,8 +35,7 @@ test "the ladder and the count follow each change, and each undo" {
 }
 
 test "the word is delivered only once all of it is on the stairs" {
-  tab = open("/")
-  press_all(tab, "right right right right right 3 a , [ up up up")
+  tab = at_the_corner("3 a , [ up up up")
   expect places(tab)[0] == (8, 5) and not tab.is_visible("Delivered")
   tab.press("up")
   settle()
@@ -51,8 +50,7 @@ test "the receipt has the totals, and the list has every word" {
 }
 
 test "the receipt remarks on a word that arrives as it was ordered" {
-  tab = open("/")
-  press_all(tab, "right right right right right 3 a , [ n up up up up")
+  tab = at_the_corner("3 a , [ n up up up up")
   settle()
   expect tab.is_visible("They ordered BENCH, and somehow that's what they got.")
   expect tab.texts(css(".totals")) == ["2 changes · par 1 · 13 moves"]
@@ -78,7 +76,8 @@ test "a long journey's replay is hurried, to take twenty seconds" {
   set_time_limit(120s)
   tab = open("/")
   press_all(tab, "left right ".repeat(100))
-  press_all(tab, "right right right right right 3 a , [ up up up up")
+  slide_to_corner(tab)
+  press_all(tab, "3 a , [ up up up up")
 
   // The replay begins once the drawing has caught up with the keys.
   expect becomes_true(10s, () => tab.is_visible("Delivered"))

@@ -1,6 +1,6 @@
 import math { tau }
 import test_tabs { BoundingBox, BrowserTab, css }
-import ../helpers { middle, open_sized, places, press_all, press_at, settle }
+import ../helpers { middle, open_sized, places, press_all, press_at, settle, slide_to_corner }
 
 with test_tabs
 
@@ -10,7 +10,8 @@ test "a press on Alf's button swings Alf, where it shares a square with Zoe's" {
     each((390, 750, true, (286.0, 347.0)), (1280, 800, false, (644.0, 661.0)))
 
   tab = open_sized("/?floor=1", width, height, is_touch)
-  press_all(tab, "3 a right right right right right")
+  press_all(tab, "3 a")
+  slide_to_corner(tab)
   settle()
   press_at(tab, point, is_touch)
   expect places(tab) == [(8, 8), (8, 7), (8, 6), (9, 6), (10, 6)]
@@ -44,7 +45,7 @@ test "every part of a round button that shows makes the swing that Enter on it m
   (width, height, is_touch) = each((1280, 800, false), (390, 750, true), (390, 750, false))
   tab = open_sized("/?floor=1", width, height, is_touch)
   tab.set_reduced_motion(true)
-  press_all(tab, "right right right right right")
+  slide_to_corner(tab)
   press_all(tab, each("3 a", "= 3 / 4 /"))
   settle()
 

@@ -1,8 +1,8 @@
 import random
 import test_tabs { BrowserTab, css }
 import ../helpers {
-  across, carry_beach_upstairs, open, open_sized, places, press_all, remark, saved_game,
-  saved_logbook, settle, sleep_through, spelling, stars, way,
+  across, at_the_corner, carry_beach_upstairs, open, open_sized, places, press_all, remark,
+  saved_game, saved_logbook, settle, sleep_through, spelling, stars, way,
 }
 
 with test_tabs
@@ -108,8 +108,7 @@ test "a word that differs in two letters is refused, further up the way or back 
 }
 
 test "so is one that would put a consonant in a bend" {
-  tab = open("/")
-  press_all(tab, "right right right right right 3 a ,")
+  tab = at_the_corner("3 a ,")
   before = (places(tab), saved_game(tab))
   tab.click(in_ladder(1))
   expect remark(tab) == "Zoe: It's bent at that A. Straighten it before you put in a consonant."
@@ -142,8 +141,7 @@ test "a tab that slept through another's moves catches up, in place of changing 
 }
 
 test "a press does nothing while the delivery's last move is being drawn" {
-  tab = open("/")
-  press_all(tab, "right right right right right 3 a , [ up up up up")
+  tab = at_the_corner("3 a , [ up up up up")
   tab.click(in_ladder(1))
   settle()
   expect totals(tab) == "1 change · par 1 · 12 moves"
@@ -161,8 +159,7 @@ fn model_press(word: Str, squares: [(Int, Int)], pressed: Str) -> Text {
 test "whichever word is pressed, it's one change at most, moves no letter and is no hint" {
   set_time_limit(120s)
   var rng = random.new(each(1..=4))
-  tab = open("/")
-  press_all(tab, "right right right right right 3 l e a 1 p r b 3")
+  tab = at_the_corner("3 l e a 1 p r b 3")
   keys = "left right , , . [ ] a e".words().list()
   for _ in 0..20 {
     tab.press(keys[rng.below(keys.size)])

@@ -1,7 +1,7 @@
 import test_tabs { BrowserTab, css, wait }
 import ../helpers {
   across, marks, middle, open_sized, places, press_all, press_at, remark, saved_game, settle,
-  spelling, stars,
+  slide_to_corner, spelling, stars,
 }
 
 with test_tabs
@@ -33,7 +33,9 @@ test "a double tap on a floor's row opens it with no hint" {
 test "closing How to play with a double click costs no star" {
   set_time_limit(120s)
   tab = open_sized("/?floor=1", 1280, 800, false)
-  press_all(tab, "3 a right right right right right , [ up up up")
+  press_all(tab, "3 a")
+  slide_to_corner(tab)
+  press_all(tab, ", [ up up up")
   point = middle(tab.bounding_box("Hint"))
   tab.click("How to play")
   settle()

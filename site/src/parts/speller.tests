@@ -1,5 +1,5 @@
 import test_tabs { BrowserTab, css }
-import ../helpers { across, open, places, press_all, remark, spelling }
+import ../helpers { across, at_the_corner, open, places, press_all, remark, spelling }
 
 with test_tabs
 
@@ -57,8 +57,7 @@ test "the words that change the picked letter are ringed, until it's let go" {
 }
 
 test "the word won't bend at a consonant" {
-  tab = open("/")
-  press_all(tab, "right right right right right 3 ,")
+  tab = at_the_corner("3 ,")
   expect places(tab) == across(6, 6)
   expect remark(tab) == "Zoe: N is a consonant. It only bends at a vowel."
 }
@@ -73,15 +72,13 @@ test "the word won't swing from a vowel on its end" {
 }
 
 test "the word won't fold onto itself" {
-  tab = open("/")
-  press_all(tab, "right right right right right 3 a , ,")
+  tab = at_the_corner("3 a , ,")
   expect remark(tab) == "Zoe: It won't fold onto itself."
   expect places(tab) == [(6, 6), (7, 6), (8, 6), (8, 5), (8, 4)]
 }
 
 test "a bent vowel can be swapped for a vowel, and for a consonant only once it's straight" {
-  tab = open("/")
-  press_all(tab, "right right right right right 3 a ,")
+  tab = at_the_corner("3 a ,")
   expect places(tab) == [(6, 6), (7, 6), (8, 6), (8, 5), (8, 4)]
   expect tab.texts(css(".locked")) == ["BELCH", "BENCH"]
 

@@ -1,5 +1,5 @@
 import test_tabs { BrowserTab, css, wait }
-import ../helpers { open, place_of, press_all, settle }
+import ../helpers { at_the_corner, place_of, press_all, settle }
 import ../rules/floors
 import ../rules/grid { Square }
 
@@ -74,8 +74,7 @@ test "the replay draws each move as the play does, and its trails keep out of th
 
 test "a change that's made while moves are being drawn shows in its turn, and so does its undoing"
     with test_tabs {
-  tab = open("/")
-  press_all(tab, "right right right right right 3 a , . n")
+  tab = at_the_corner("3 a , . n")
   always(() => is_drawn_lawfully(tab), () => settle())
   press_all(tab, "ctrl+z ctrl+z ctrl+z ctrl+z")
   always(() => is_drawn_lawfully(tab), () => settle())
@@ -102,8 +101,7 @@ fn path_of_last_letter(tab: BrowserTab) -> List<(Int, Int)> {
 
 test "the page draws a swing by its quarter circle, in play, undone and replayed" with test_tabs {
   quarter_circle: List<(Int, Int)> = [(10, 6), (10, 5), (9, 5), (9, 4), (8, 4)]
-  tab = open("/")
-  press_all(tab, "right right right right right 3 a")
+  tab = at_the_corner("3 a")
   settle()
   tab.press(",")
   expect path_of_last_letter(tab) == quarter_circle

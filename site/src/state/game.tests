@@ -1,5 +1,5 @@
 import test_tabs { BrowserTab, css, wait }
-import ../helpers { across, open, places, press_all, settle, spelling }
+import ../helpers { across, at_the_corner, open, places, settle, spelling }
 
 with test_tabs
 
@@ -20,8 +20,7 @@ test "Undo can't bring a journey that was abandoned on one floor to another" {
 }
 
 test "while a hallway is being measured, keys can't play the last job in its name" {
-  tab = open("/")
-  press_all(tab, "right right right right right 3 a , [ up up up")
+  tab = at_the_corner("3 a , [ up up up")
   leave_for_second_floor(tab)
   expect tab.is_visible("Measuring the hallway…")
   tab.press("up")
@@ -31,16 +30,14 @@ test "while a hallway is being measured, keys can't play the last job in its nam
 }
 
 test "moves that are still being drawn don't follow the player to another floor" {
-  tab = open("/")
-  press_all(tab, "right right right right right 3 a , . , . , .")
+  tab = at_the_corner("3 a , . , . , .")
   leave_for_second_floor(tab)
   always(() => tab.texts(css(".word .letter")).join("") is "" | "CLOCK", () => wait(2s))
   expect spelling(tab) == "CLOCK"
 }
 
 test "a delivery can't be undone while its last move is being drawn" {
-  tab = open("/")
-  press_all(tab, "right right right right right 3 a , [ up up up")
+  tab = at_the_corner("3 a , [ up up up")
   settle()
   tab.press("up")
   tab.click("Undo")

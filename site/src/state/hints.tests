@@ -1,5 +1,7 @@
 import test_tabs { BrowserTab, css }
-import ../helpers { across, carry_beach_upstairs, open, places, press_all, remark, settle }
+import ../helpers {
+  across, at_the_corner, carry_beach_upstairs, open, places, press_all, remark, settle,
+}
 
 with test_tabs
 
@@ -27,8 +29,7 @@ test "a hint takes the place of a complaint" {
 }
 
 test "a hint starts from wherever the player has got to" {
-  tab = open("/")
-  press_all(tab, "right right right right right 2 u")
+  tab = at_the_corner("2 u")
   expect hint(tab) == "Zoe: Change it to BENCH." and tab.texts(css(".hinted")) == ["BENCH"]
   press_all(tab, "e 3 a ,")
   expect hint(tab)
@@ -56,8 +57,7 @@ test "a hint that's dropped costs no star" {
 }
 
 test "a hint says when it's Zoe's own end that has to swing" {
-  tab = open("/")
-  press_all(tab, "right right right right right 3 a [")
+  tab = at_the_corner("3 a [")
   expect hint(tab)
     == "Zoe: Swing my end counterclockwise around the A. The spelling is fine from here."
 }

@@ -1,8 +1,8 @@
 import random
 import test_tabs { BrowserTab, css }
 import ../helpers {
-  across, carry_beach_upstairs, go_to_floor, mark, marks, open, place_of, places, press_all, remark,
-  saved_game, settle, spelling, yardstick,
+  across, at_the_corner, carry_beach_upstairs, go_to_floor, mark, marks, open, place_of, places,
+  press_all, remark, saved_game, settle, slide_to_corner, spelling, yardstick,
 }
 
 with test_tabs
@@ -24,7 +24,8 @@ test "the yardstick shows that a hinge would go, and delivers nothing" {
 
   mark(tab, 3)
   expect marks(tab) == "3" and tab.count(css(".yard:nth-of-type(3) .pivot")) == 1
-  press_all(tab, "right right right right right 3 , [ up up up")
+  slide_to_corner(tab)
+  press_all(tab, "3 , [ up up up")
   expect not remark(tab).contains("would go")
   tab.press("up")
   expect yardstick(tab) == [(8, 4), (8, 3), (8, 2), (8, 1), (8, 0)] and places(tab) == across(1, 6)
@@ -36,9 +37,6 @@ test "the yardstick shows that a hinge would go, and delivers nothing" {
   expect yardstick(tab) == [] and places(tab) == across(1, 6) and tab.count(css(".faint")) == 0
   expect tab.texts(css(".totals")) == ["0 changes · par 1"] and tab.is_disabled("Undo")
   tab.click("BEACH")
-
-  // The third letter is still picked, and carrying it upstairs begins by picking it.
-  tab.press("3")
   carry_beach_upstairs(tab)
   expect tab.count(css(".receipt .earned")) == 3
 }
@@ -84,7 +82,7 @@ test "a mover says what's in the yardstick's way" {
 
 test "the yardstick has handles at its marks, and none at the word's vowels" {
   tab = measure_up("/")
-  press_all(tab, "right right right right right")
+  slide_to_corner(tab)
   settle()
   expect tab.count(css(".handle")) == 0
   mark(tab, 3)
@@ -157,8 +155,7 @@ test "Clear marks, a delivery, a change of job and a reload each remove the mark
 }
 
 test "it can't come out while the delivery's last move is being drawn" {
-  tab = open("/")
-  press_all(tab, "right right right right right 3 a , [ up up up up =")
+  tab = at_the_corner("3 a , [ up up up up =")
   expect tab.is_disabled("Measure up") and tab.count(css(".yardstick")) == 0
 }
 
@@ -193,8 +190,7 @@ test "whatever is done with the yardstick, the journey, its Undo and its stars s
   set_time_limit(120s)
   var rng = random.new(each(1..=6))
   has_started_over = rng.chance(0.5)
-  tab = open("/")
-  press_all(tab, "right right right right right 3 a ,")
+  tab = at_the_corner("3 a ,")
   bent = places(tab)
   if has_started_over { tab.click("Start over") }
   (squares, stored) = (places(tab), saved_game(tab))
@@ -211,7 +207,6 @@ test "whatever is done with the yardstick, the journey, its Undo and its stars s
   expect spelling(tab) == "BEACH" and places(tab) == bent
   tab.click("Undo")
   expect places(tab) == across(6, 6)
-  tab.press("1")
   carry_beach_upstairs(tab)
   expect tab.count(css(".receipt .earned")) == 3
 }
