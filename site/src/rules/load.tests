@@ -1,12 +1,7 @@
+import ./drawing
 import ./floors
 import ./grid { Turn }
-import ./hallway { Plan }
 import ./pose { End, Swing }
-
-fn read(drawing: Str) -> (Hallway, Load) {
-  plan = Plan.read(drawing)
-  (plan.hallway, Load.of(plan.word, plan.squares) else panic("the drawing has no word"))
-}
 
 fn swing(hinge: Int, end: End, turn: Turn) -> Move { :carry(:swing(Swing { hinge, end, turn })) }
 
@@ -23,14 +18,14 @@ const room = """
   """
 
 test "a slide moves every letter by one square, unless a wall is in the way" {
-  (hallway, load) = read(room)
+  (hallway, load) = drawing.read(room)
   expect places(load.after(hallway, :carry(:slide(:down))))
     == [(0, 3), (1, 3), (2, 3), (3, 3), (4, 3)]
   expect load.refusal(hallway, :carry(:slide(:left))) == :blocked(:wall(Square { x: -1, y: 2 }))
 }
 
 test "a swing turns one end around a vowel, and leaves the other where it is" {
-  (hallway, load) = read(room)
+  (hallway, load) = drawing.read(room)
   expect places(load.after(hallway, swing(2, :last, :clockwise)))
     == [(0, 2), (1, 2), (2, 2), (2, 3), (2, 4)]
   expect places(load.after(hallway, swing(1, :first, :clockwise)))
@@ -38,13 +33,13 @@ test "a swing turns one end around a vowel, and leaves the other where it is" {
 }
 
 test "nothing swings around a consonant, or a letter that isn't there" {
-  (hallway, load) = read(room)
+  (hallway, load) = drawing.read(room)
   at = each(-1, 0, 3, 4, 5)
   expect load.refusal(hallway, swing(at, :last, :clockwise)) == :not_a_hinge(at)
 }
 
 test "an end swings over furniture but not through a wall, and can't land on either" {
-  (hallway, load) = read("""
+  (hallway, load) = drawing.read("""
     ..o..
     .....
     BEAST
@@ -59,7 +54,7 @@ test "an end swings over furniture but not through a wall, and can't land on eit
 }
 
 test "a wall stops a swing even if only an inner letter would meet it" {
-  (hallway, start) = read(floors.get(11).drawing)
+  (hallway, start) = drawing.read(floors.get(11).drawing)
   var load = start
   for hinge in [1, 2] {
     load = load.after(hallway, swing(hinge, :first, :clockwise)) else panic("refused")
@@ -76,13 +71,13 @@ test "a wall stops a swing even if only an inner letter would meet it" {
 }
 
 test "a word can't fold onto itself" {
-  (hallway, load) = read(room)
+  (hallway, load) = drawing.read(room)
   bent = load.after(hallway, swing(2, :last, :clockwise)) else panic("refused")
   expect bent.refusal(hallway, swing(2, :last, :clockwise)) is some(:blocked(:itself(_)))
 }
 
 test "a bent vowel can become another vowel, but has to be straightened to become a consonant" {
-  (hallway, load) = read(room)
+  (hallway, load) = drawing.read(room)
   bent = load.after(hallway, swing(1, :first, :clockwise)) else panic("refused")
   expect bent.refusal(hallway, :respell("BLAST")) == :bent_vowel(1)
   expect bent.after(hallway, :respell("BOAST"))?.word == "BOAST"
@@ -91,14 +86,14 @@ test "a bent vowel can become another vowel, but has to be straightened to becom
 }
 
 test "a change has to alter one letter and make a built-in word" {
-  (hallway, load) = read(room)
+  (hallway, load) = drawing.read(room)
   expect load.refusal(hallway, :respell(each("BEAST", "COAST", "BEATS", "BEASTS", "")))
     == :not_one_letter
   expect load.refusal(hallway, :respell("BEAXT")) == :unknown_word
 }
 
 test "whatever is carried one way can be carried back" (choices: List<u8>) {
-  (hallway, start) = read("""
+  (hallway, start) = drawing.read("""
     ...#....
     .o......
     .BOATED.

@@ -1,13 +1,9 @@
 import random
+import ./drawing
 import ./floors
-import ./hallway { Ground, Plan }
+import ./hallway { Ground }
 import ./odd_jobs { Bulk }
 import ./pose
-
-fn read(drawing: Str) -> (Hallway, Load) {
-  plan = Plan.read(drawing)
-  (plan.hallway, Load.of(plan.word, plan.squares) else panic("the drawing has no word"))
-}
 
 // Plays the moves by the game's own rules, and counts the changes on the way to the stairs.
 fn changes_to_deliver(hallway: Hallway, start: Load, moves: [Move]) -> Int {
@@ -58,12 +54,12 @@ const corner = """
   """
 
 test "a hallway with no stairs has no solution" {
-  (hallway, start) = read("PLANT..")
+  (hallway, start) = drawing.read("PLANT..")
   expect solve(hallway, start) is none
 }
 
 test "a straight hallway takes slides alone" {
-  (hallway, start) = read("PLANT=====")
+  (hallway, start) = drawing.read("PLANT=====")
   expect solve(hallway, start) == List.filled(5, Move.carry(:slide(:right)))
 }
 
@@ -72,7 +68,7 @@ test "the solver agrees with the slow search on cluttered corners" {
   var rng = random.new(1), answers = Set<Int?>()
   for _ in 0..200 {
     word = rng.choice(["STAMP", "BUNCH", "BENCH", "NORTH", "SCRAP"]) else panic("no words")
-    (open, start) = read(corner.replace("CRUMB", word))
+    (open, start) = drawing.read(corner.replace("CRUMB", word))
     var hallway = copy open
     for square in rng.sample(open.squares_of(:floor), 8) {
       if start.squares.has(square) { continue }

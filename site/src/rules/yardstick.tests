@@ -1,11 +1,6 @@
+import ./drawing
 import ./floors
-import ./hallway { Plan }
 import ./pose { Swing }
-
-fn read(drawing: Str) -> (Hallway, Load) {
-  plan = Plan.read(drawing)
-  (plan.hallway, Load.of(plan.word, plan.squares) else panic("the drawing has no word"))
-}
 
 fn swing_last_end(hinge: Int) -> Carry { :swing(Swing { hinge, end: :last, turn: :clockwise }) }
 
@@ -17,7 +12,7 @@ const room = """
   """
 
 test "it comes out with the earlier marks and the word's bends, and not its other vowels" {
-  (hallway, load) = read(room)
+  (hallway, load) = drawing.read(room)
   expect Yardstick.on(load, []).marks == []
   bent = load.after(hallway, :carry(swing_last_end(2))) else panic("refused")
   expect Yardstick.on(bent, [3]).marks == [2, 3] and Yardstick.on(bent, [2]).marks == [2]
@@ -25,7 +20,7 @@ test "it comes out with the earlier marks and the word's bends, and not its othe
 }
 
 test "any square but the ends can be marked, and unmarked unless it's bent" {
-  (hallway, load) = read(room)
+  (hallway, load) = drawing.read(room)
   var yardstick = Yardstick.on(load, [])
   expect yardstick.toggle(0) == :on_the_end(0) and yardstick.toggle(4) == :on_the_end(4)
   expect yardstick.toggle(3) is none and yardstick.toggle(1) is none and yardstick.marks == [1, 3]
@@ -35,7 +30,7 @@ test "any square but the ends can be marked, and unmarked unless it's bent" {
 }
 
 test "it doesn't swing at an unmarked square, even over one of the word's vowels" {
-  (hallway, load) = read(room)
+  (hallway, load) = drawing.read(room)
   var yardstick = Yardstick.on(load, [3])
   expect yardstick.carry(hallway, swing_last_end(2)) == :not_marked(2)
   expect yardstick.carry(hallway, swing_last_end(0)) == :on_the_end(0)
@@ -43,7 +38,7 @@ test "it doesn't swing at an unmarked square, even over one of the word's vowels
 }
 
 test "it goes just where a word with its hinges goes" (number: floors.Number, choices: List<u8>) {
-  (hallway, start) = read(floors.get(number).drawing)
+  (hallway, start) = drawing.read(floors.get(number).drawing)
   var load = start, yardstick = Yardstick.on(start, words.hinges(start.word))
   carries = pose.carries(List.filled_by(start.word.size, at => at))
   for choice in choices {
