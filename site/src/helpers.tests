@@ -91,6 +91,11 @@ pub fn way(tab: BrowserTab) -> Text { tab.texts(css(".way li")).join(" ") }
 
 pub fn stars(tab: BrowserTab) -> List<Text> { tab.texts(css(".receipt li:has(.earned)")) }
 
+pub fn missed_stars(tab: BrowserTab) -> List<Text> {
+  expect tab.count(css(".receipt .star")) == 3
+  tab.texts(css(".missed")).map(text => text.replace("Not earned:", "").trim())
+}
+
 pub fn stars_in_house(tab: BrowserTab, floor: Int) -> Int {
   tab.click(css(".masthead button[aria-haspopup]"))
   stars = tab.count(css(".storey:nth-last-child({floor}) .earned"))
@@ -119,6 +124,11 @@ pub fn sleep_through(tab: BrowserTab, move: Move) {
 
 pub fn press_all(tab: BrowserTab, keys: Str) {
   for key in keys.words() { tab.press(key) }
+}
+
+pub fn ask_for_hint(tab: BrowserTab) {
+  tab.click("Hint")
+  settle()
 }
 
 pub fn middle(box: BoundingBox) -> (F64, F64) {

@@ -1,8 +1,8 @@
 import random
 import test_tabs { BrowserTab, css }
 import ../helpers {
-  across, at_the_corner, carry_beach_upstairs, open, open_sized, places, press_all, remark,
-  saved_game, saved_logbook, settle, sleep_through, spelling, stars, way,
+  across, ask_for_hint, at_the_corner, carry_beach_upstairs, open, open_sized, places, press_all,
+  remark, saved_game, saved_logbook, settle, sleep_through, spelling, stars, way,
 }
 
 with test_tabs
@@ -78,8 +78,7 @@ test "pressing an earlier word keeps the slides since, and one Undo takes it bac
 
 test "pressing the carried word leaves the way, a hint and the saved game as they are" {
   tab = shown_way_to_dames()
-  tab.click("Hint")
-  settle()
+  ask_for_hint(tab)
   before = (tab.screen(), saved_game(tab))
   tab.click(each(in_way("LAMPS"), in_ladder(1)))
   expect (tab.screen(), saved_game(tab)) == before and tab.is_visible("Do it")

@@ -1,6 +1,6 @@
 import random
 import test_tabs { BrowserTab, css, role }
-import ../helpers { across, open_sized, places, remark, settle, store_game }
+import ../helpers { across, ask_for_hint, open_sized, places, remark, settle, store_game }
 
 with test_tabs
 
@@ -58,10 +58,7 @@ test "the buttons are in reach whatever the window's size, and whatever the hall
   (floor, shows_hint) = each((1, false), (12, true))
   var rng = random.new(floor)
   tab = open_sized("/?floor={floor}", 1280, 800, false)
-  if shows_hint {
-    tab.click("Hint")
-    settle()
-  }
+  if shows_hint { ask_for_hint(tab) }
 
   expect tab.is_visible("Do it") == shows_hint
   for width in lengths_to_try(320, [352, 544, 640, 768, 832, 928], edit rng) {

@@ -1,13 +1,13 @@
 import test_tabs { BrowserTab, css }
 import ../helpers {
-  across, at_the_corner, carry_beach_upstairs, open, places, press_all, remark, settle,
+  across, ask_for_hint, at_the_corner, carry_beach_upstairs, open, places, press_all, remark,
+  settle,
 }
 
 with test_tabs
 
 fn hint(tab: BrowserTab) -> Text {
-  tab.click("Hint")
-  settle()
+  ask_for_hint(tab)
   remark(tab)
 }
 

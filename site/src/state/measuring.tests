@@ -1,8 +1,8 @@
 import random
 import test_tabs { BrowserTab, css }
 import ../helpers {
-  across, at_the_corner, carry_beach_upstairs, go_to_floor, mark, marks, open, place_of, places,
-  press_all, remark, saved_game, settle, slide_to_corner, spelling, yardstick,
+  across, ask_for_hint, at_the_corner, carry_beach_upstairs, go_to_floor, mark, marks, open,
+  place_of, places, press_all, remark, saved_game, settle, slide_to_corner, spelling, yardstick,
 }
 
 with test_tabs
@@ -96,8 +96,7 @@ test "the yardstick has handles at its marks, and none at the word's vowels" {
 test "spelling changes, Hint and Start over are off while it's out" {
   tab = open("/")
   tab.press("right")
-  tab.click("Hint")
-  settle()
+  ask_for_hint(tab)
   tab.click("Measure up")
   expect ["BEACH", "Hint", "Start over"].all(name => tab.is_disabled(name))
   expect tab.count(css(".hinted")) == 0 and not tab.is_visible("Clear marks")
@@ -172,8 +171,7 @@ test "another tab sees no measuring, and its move puts the yardstick away" {
 test "it stays out through another tab's hint, or its moves in another job" {
   (first, second) = (measure_up("/"), open("/"))
   first.press("right")
-  second.click("Hint")
-  settle()
+  ask_for_hint(second)
   go_to_floor(second, 2)
   second.click("CLICK")
   expect yardstick(first) == across(2, 6)

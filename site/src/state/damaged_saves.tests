@@ -1,8 +1,9 @@
+// What the page keeps of a saved game that it can't read whole, and what it tells the player.
 import random
 import test_tabs { BrowserTab, css, open_blank_tab, role }
 import ../helpers {
-  across, go_to_floor, open_saved, places, press_all, saved_game, saved_logbook, settle, spelling,
-  stars_in_house, storage_key, store_game,
+  across, ask_for_hint, go_to_floor, open, open_saved, places, press_all, saved_game, saved_logbook,
+  settle, spelling, stars_in_house, storage_key, store_game,
 }
 import ../rules/assignment { Assignment }
 import ../rules/logbook { Attempt, Logbook }
@@ -149,10 +150,22 @@ test "a tab that was open before the damage puts back what it knew, but not over
   tab = open_saved(game_text(bunch, 1))
   newer = game_text(bunch.replace("BUNCH", "BELCH"), 1).replace("[4,2]", `[4,"x"],[5,1]`)
   store_game(tab, newer, is_heard: each(true, false))
-  tab.click("Hint")
-  settle()
+  ask_for_hint(tab)
   expect spelling(tab) == "BELCH" and tells_of_damage(tab)
   tab.reload()
   expect spelling(tab) == "BELCH" and not tells_of_damage(tab)
   expect stars_in_house(tab, 4) == 2 and stars_in_house(tab, 5) == 1
+}
+
+test "a saved game that's damaged or breaks the rules can't put the word anywhere illegal" {
+  text = each(
+    "nonsense",
+    `{"attempts":[{"job":{"floor":99}}]}`,
+    `{"attempts":[{"job":{"floor":1},"moves":[{"respell":"PIANO"}]}]}`,
+    `{"attempts":[{"job":{"floor":1},"moves":[{"carry":{"swing":{"hinge":77,"end":"last","turn":"clockwise"}}}]}]}`,
+  )
+  tab = open("/")
+  store_game(tab, text)
+  tab.visit("/")
+  expect spelling(tab) == "BENCH" and places(tab) == across(1, 6)
 }
