@@ -141,7 +141,7 @@ test "a second finger doesn't take over a drag" {
   expect places(tab) == across(2, 6)
 }
 
-test "nor does one that lands on another letter" {
+test "a second finger that lands on another letter doesn't take over a drag" {
   tab = open("/")
   tab.finger_down(board, 180.0, 360.0)
   tab.finger_down(board, 60.0, 360.0, finger: 2)
@@ -209,7 +209,7 @@ test "a pointer marks, slides and swings the yardstick, and leaves the word wher
   expect places(tab) == across(1, 6)
 }
 
-test "so does a finger" {
+test "a finger marks, slides and swings the yardstick, and leaves the word where it is" {
   tab = open("/")
   tab.tap("Measure up")
   tab.finger_down(board, 180.0, 360.0)

@@ -87,7 +87,7 @@ test "a long journey's replay is hurried, to take twenty seconds" {
   expect tab.is_visible("Play") and tab.is_visible("Move 212 of 212")
 }
 
-test "the list always marks the word that the replay is showing" {
+test "the list of words always marks the one that the replay is showing" {
   tab = delivered_by_way_of(["BEACH", "PEACH", "REACH"])
   tab.click("Go to word 1, BENCH")
   always(

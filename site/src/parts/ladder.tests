@@ -44,7 +44,7 @@ test "going back, in either ladder, is another change, and takes the way down" {
   expect spelling(tab) == "LAMPS" and totals(tab) == "2 changes · par 2" and way(tab) == ""
 }
 
-test "the words are off while the yardstick is out, and then keys can reach and press them" {
+test "a ladder's words are off while the yardstick is out, and afterward keys can press them" {
   tab = open("/?floor=4")
   press_all(tab, "= 4 /")
   tab.click("Show the way")
@@ -84,7 +84,7 @@ test "pressing the carried word leaves the way, a hint and the saved game as the
   expect (tab.screen(), saved_game(tab)) == before and tab.is_visible("Do it")
 }
 
-test "a bent word stays bent" {
+test "a bent word stays bent when a ladder's word is pressed" {
   tab = open("/?floor=8")
   tab.click("PLANES")
   settle()
@@ -106,7 +106,7 @@ test "a word that differs in two letters is refused, further up the way or back 
   expect way(tab) == "LAMPS DAMPS DAMES"
 }
 
-test "so is one that would put a consonant in a bend" {
+test "a ladder's word that would put a consonant in a bend is refused" {
   tab = at_the_corner("3 a ,")
   before = (places(tab), saved_game(tab))
   tab.click(in_ladder(1))
@@ -139,7 +139,7 @@ test "a tab that slept through another's moves catches up, in place of changing 
   expect your_ladder(tab) == "BENCH BUNCH"
 }
 
-test "a press does nothing while the delivery's last move is being drawn" {
+test "pressing a ladder's word does nothing while the delivery's last move is being drawn" {
   tab = at_the_corner("3 a , [ up up up up")
   tab.click(in_ladder(1))
   settle()
@@ -194,7 +194,7 @@ test "a thumb can follow a way of 19 changes on a phone, without pausing" {
   expect not tab.overflows_horizontally(css("html, .clipboard"))
 }
 
-test "a refusal brings the mover into sight, and no other press does" {
+test "a ladder's word that's refused brings the mover into sight, and no other does" {
   set_time_limit(120s)
   (width, height) = each((340, 520), (667, 330))
   tab = long_way_on_a_phone(width, height)
@@ -220,7 +220,7 @@ test "a refusal brings the mover into sight, and no other press does" {
   expect tab.bounding_box(speech).y < 0.0
 }
 
-test "a double press makes one change at most, whatever moves under it" {
+test "a double press on a ladder's word makes one change at most, whatever moves under it" {
   set_time_limit(120s)
   (width, height) = each((1280, 800), (390, 750), (667, 330))
   (number, expected) = each((1, "BENCH BEACH PEACH"), (2, "BENCH BEACH PEACH BEACH"))

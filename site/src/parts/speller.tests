@@ -27,7 +27,7 @@ test "when no change adds a hinge, the list says so, and gives no advice" {
   expect tab.texts(css(".adds_hinge p")) == ["None from this word."]
 }
 
-test "a double click makes one change" {
+test "a double click on a word in the list of changes makes one change" {
   tab = open("/")
   tab.double_click("BUNCH")
   expect spelling(tab) == "BUNCH"

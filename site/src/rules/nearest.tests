@@ -64,7 +64,7 @@ fn slowly_find(word: Str, bends: [Int], marks: [Int]) -> Nearest? {
   Nearest { words: nearest, way }
 }
 
-test "the search agrees with a slow, plain one, on the words, the ladder and both numbers" {
+test "the nearest words, their ladder and both numbers agree with a slow, plain search" {
   set_time_limit(120s)
   var rng = random.new(each(1..=150))
   size = 5 + rng.below(3)

@@ -11,7 +11,7 @@ const room = """
   ......
   """
 
-test "it comes out with the earlier marks and the word's bends, and not its other vowels" {
+test "the yardstick comes out marked as before and at the word's bends, and not at its other vowels" {
   (hallway, load) = drawing.read(room)
   expect Yardstick.on(load, []).marks == []
   bent = load.after(hallway, :carry(swing_last_end(2))) else panic("refused")
@@ -19,7 +19,7 @@ test "it comes out with the earlier marks and the word's bends, and not its othe
   expect Yardstick.on(bent, []).squares == bent.squares
 }
 
-test "any square but the ends can be marked, and unmarked unless it's bent" {
+test "any square but the yardstick's ends can be marked, and unmarked unless it's bent" {
   (hallway, load) = drawing.read(room)
   var yardstick = Yardstick.on(load, [])
   expect yardstick.toggle(0) == :on_the_end(0) and yardstick.toggle(4) == :on_the_end(4)
@@ -29,7 +29,7 @@ test "any square but the ends can be marked, and unmarked unless it's bent" {
   expect yardstick.toggle(1) is none and yardstick.marks == [3]
 }
 
-test "it doesn't swing at an unmarked square, even over one of the word's vowels" {
+test "the yardstick doesn't swing at an unmarked square, even over one of the word's vowels" {
   (hallway, load) = drawing.read(room)
   var yardstick = Yardstick.on(load, [3])
   expect yardstick.carry(hallway, swing_last_end(2)) == :not_marked(2)
@@ -37,7 +37,10 @@ test "it doesn't swing at an unmarked square, even over one of the word's vowels
   expect yardstick.squares == load.squares
 }
 
-test "it goes just where a word with its hinges goes" (number: floors.Number, choices: List<u8>) {
+test "the yardstick goes just where a word with its hinges goes" (
+  number: floors.Number,
+  choices: List<u8>,
+) {
   (hallway, start) = drawing.read(floors.get(number).drawing)
   var load = start, yardstick = Yardstick.on(start, words.hinges(start.word))
   carries = pose.carries(List.filled_by(start.word.size, at => at))

@@ -42,7 +42,7 @@ test "a journey that can't be read costs only itself" {
   expect spelling(tab) == "LAMPS" and stars_in_house(tab, 4) == 2
 }
 
-test "if nothing can be read, the game starts afresh and says so" {
+test "if nothing of a saved game can be read, the game starts afresh and says so" {
   tab = open_saved("nonsense", address: "/")
   expect spelling(tab) == "BENCH" and tells_of_damage(tab)
   expect tab.stored(:local, "{storage_key}.unread") == "nonsense"

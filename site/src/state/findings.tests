@@ -27,7 +27,7 @@ test "the nearest words follow each marking, and its Undo" {
   expect nearest(tab) == ""
 }
 
-test "they follow the word through changes, Undo and Start over" {
+test "the nearest words follow the word through changes, Undo and Start over" {
   tab = marked(4, [4])
   tab.click("Put it away")
   expect nearest(tab) == "2 changes to DAMES or LIMES."
@@ -42,7 +42,7 @@ test "they follow the word through changes, Undo and Start over" {
   expect nearest(tab) == "2 changes to DAMES or LIMES."
 }
 
-test "three are named at most, and there may be none to reach" {
+test "three nearest words are named at most, and there may be none to reach" {
   tab = marked(3, [2, 4])
   expect nearest(tab) == "9 changes to BUSIER, HOLIER, PITIED or 1 more."
   go_to_floor(tab, 5)
@@ -52,7 +52,7 @@ test "three are named at most, and there may be none to reach" {
   expect not tab.is_visible("Show the way")
 }
 
-test "it's the word's bends that count, and a straightened word's number is given if it's fewer" {
+test "the nearest words go by the word's bends, and straightening is mentioned if it helps" {
   tab = open("/?floor=8")
   tab.click("Swing Zoe clockwise around letter 5, E")
   tab.click("Measure up")
@@ -63,7 +63,7 @@ test "it's the word's bends that count, and a straightened word's number is give
   expect nearest(tab) == "3 changes to PLAITS."
 }
 
-test "only a straightened word may be able to get there" {
+test "the page says when only a straightened word can reach the marked hinges" {
   tab = open("/?floor=9")
   press_all(tab, "4 . =")
   mark(tab, 3)
@@ -90,7 +90,7 @@ test "Show the way lists a ladder and changes no letter, and its star stays lost
   expect stars(tab) == ["Delivered", "At par"]
 }
 
-test "the ladder stays up while it's followed, and through slides and the yardstick's moves" {
+test "the shown way stays up while it's followed, and through slides and the yardstick's moves" {
   tab = marked(4, [4])
   tab.click("Show the way")
   for keys in "up,4 .,escape,up,ctrl+z,1 d,=,escape,4 x,e,up".split(',') {
@@ -101,7 +101,7 @@ test "the ladder stays up while it's followed, and through slides and the yardst
   expect spelling(tab) == "DAMES"
 }
 
-test "the ladder goes at any other change to the word or the marks, and doesn't come back" {
+test "the shown way goes at any other change to the word or the marks, and doesn't come back" {
   tab = marked(4, [4])
   press_all(tab, "escape up")
   tab.click("Show the way")

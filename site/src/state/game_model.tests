@@ -83,7 +83,7 @@ test "the journey and its stars agree with a plain model, whatever the player do
   play_against_model([open("/")], each(1..=16))
 }
 
-test "they agree with it too when the player goes back and forth between two tabs" {
+test "the journey and its stars agree with a plain model, as the player goes between two tabs" {
   set_time_limit(120s)
   play_against_model([open("/"), open("/")], each(1..=8))
 }

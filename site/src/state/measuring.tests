@@ -93,7 +93,7 @@ test "the yardstick has handles at its marks, and none at the word's vowels" {
   expect yardstick(tab)[4] == (8, 4) and places(tab) == across(1, 6)
 }
 
-test "spelling changes, Hint and Start over are off while it's out" {
+test "spelling changes, Hint and Start over are off while the yardstick is out" {
   tab = open("/")
   tab.press("right")
   ask_for_hint(tab)
@@ -153,7 +153,7 @@ test "Clear marks, a delivery, a change of job and a reload each remove the mark
   expect yardstick(tab) == across(1, 6) and marks(tab) == ""
 }
 
-test "it can't come out while the delivery's last move is being drawn" {
+test "the yardstick can't come out while the delivery's last move is being drawn" {
   tab = at_the_corner("3 a , [ up up up up =")
   expect tab.is_disabled("Measure up") and tab.count(css(".yardstick")) == 0
 }
@@ -168,7 +168,7 @@ test "another tab sees no measuring, and its move puts the yardstick away" {
   expect yardstick(first) == [] and places(first) == across(2, 6) and marks(first) == "3"
 }
 
-test "it stays out through another tab's hint, or its moves in another job" {
+test "the yardstick stays out through another tab's hint, or its moves in another job" {
   (first, second) = (measure_up("/"), open("/"))
   first.press("right")
   ask_for_hint(second)
