@@ -6,6 +6,7 @@ import ../picture/scenery { Scenery }
 import ../picture/word { Word }
 import ../rules/journey { Journey }
 import ../rules/pose { Swing }
+import ../state/complaints
 import ../state/game
 import ../state/gestures { Piece }
 import ../state/hands
@@ -61,7 +62,7 @@ pub view Board(trip: Journey) {
     if @is_waiting { <Margins hallway={@hallway} piece={piece}/> }
     <Grips piece={piece}/>
     if @is_waiting { <Handles hallway={@hallway} piece={piece}/> }
-    if game.bump is some(bump) {
+    if complaints.bump is some(bump) {
       <g class="bump" transform={middle_of(bump.square).translation()} key={bump.number}>
         <rect x="-28" y="-28" width="56" height="56" rx="10"/>
       </g>

@@ -1,5 +1,6 @@
 // The screen while a word is being carried.
 import ../rules/journey { Journey }
+import ../state/complaints
 import ../state/game
 import ../state/hints
 import ../state/measuring
@@ -25,7 +26,7 @@ pub view Play(trip: Journey) {
       <Toolbar trip={trip}/>
     </section>
     <aside class="clipboard">
-      <Speech remark={game.complaint else hints.remark else @small_talk}/>
+      <Speech remark={complaints.latest else hints.remark else @small_talk}/>
       <Measure trip={trip}/>
       <Speller load={trip.load()}/>
       <section class="so-far">

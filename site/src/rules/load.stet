@@ -13,6 +13,15 @@ pub type Refusal =
   | not_one_letter
   | unknown_word
 
+// The square that's at fault, if the refusal is about one.
+pub fn Refusal.square(self, load: Load) -> Square? {
+  match self {
+    :blocked(obstacle) => obstacle.square()
+    :not_a_hinge(at) | :bent_vowel(at) => load.squares[at]
+    :not_one_letter | :unknown_word => none
+  }
+}
+
 pub type Load { pub readonly word: Text, pub readonly squares: List<Square> }
   claim words.is_word(@word)
   claim @squares.size == @word.size and pose.is_joined(@squares)

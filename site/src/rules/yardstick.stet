@@ -7,6 +7,14 @@ import ./words
 
 pub type Refusal = blocked(Obstacle) | on_the_end(Int) | not_marked(Int) | bent(Int)
 
+// The square that's at fault.
+pub fn Refusal.square(self, yardstick: Yardstick) -> Square {
+  match self {
+    :blocked(obstacle) => obstacle.square()
+    :on_the_end(at) | :not_marked(at) | :bent(at) => yardstick.squares[at]
+  }
+}
+
 // `marks` has the squares that are hinges, in order.
 pub type Yardstick { pub readonly squares: List<Square>, pub readonly marks: List<Int> }
   claim pose.is_joined(@squares)

@@ -1,26 +1,21 @@
 // The journey that's being played, and everything that the player can do to it.
 import worker
-import ../rules/grid { Square }
 import ../rules/journey { Journey }
-import ../rules/load { Move, Refusal }
+import ../rules/load { Move }
 import ../rules/logbook { Attempt }
-import ./remarks { Remark }
+import ./complaints
+import ./remarks
 import ./saved
 import ./schedule
 import ./stage
 
-// The latest refusal. Its number lets the same bump be shown twice in a row.
-pub data Bump { number: Int, square: Square }
-
 // This is none until the hallway has been solved.
 pub var trip: Journey? = none
 pub var is_opening = true
-pub var bump: Bump? = none
 
 // The letter that the keyboard changes, or swings the word around.
 pub var picked: Int? = none
 
-pub var complaint: Remark? = none
 pub var had_hint = false
 
 // What Start over threw away, and whether it had a hint. Undo brings it back until the next move.
@@ -59,7 +54,12 @@ task follow_other_tabs {
 pub fn attempt(move: Move) {
   edit current = @trip else return
   if current.is_delivered() { return }
-  if current.refusal(move) is some(refusal) { return complain(move, refusal) }
+  if current.refusal(move) is some(refusal) {
+    load = current.load()
+    remark = remarks.on_refusal(load.word, move, refusal)
+    return complaints.say(remark, bump_at: refusal.square(load))
+  }
+
   _ = current.make(move)
   @abandoned = none
   stage.play(current.step(current.moves.size - 1))
@@ -72,14 +72,10 @@ pub fn pick(at: Int) {
   @picked = if @picked == at { none } else { at }
 }
 
-pub fn say(remark: Remark) { @complaint = remark }
-
-pub fn show_bump(square: Square) { @bump = Bump { number: (@bump?.number else 0) + 1, square } }
-
 // Returns false if the hint is out of date, because another tab has played on.
 pub fn note_hint() -> Bool {
   @had_hint = true
-  forget_refusal()
+  complaints.forget()
   save()
 }
 
@@ -108,7 +104,7 @@ pub fn start_over() {
 }
 
 fn moved_on() {
-  forget_refusal()
+  complaints.forget()
   _ = save()
 }
 
@@ -135,20 +131,5 @@ fn catch_up() {
   @trip = Journey.resume(current.job, newest.moves)
   @abandoned = none
   stage.clear()
-  forget_refusal()
-}
-
-pub fn forget_refusal() {
-  @complaint = none
-  @bump = none
-}
-
-fn complain(move: Move, refusal: Refusal) {
-  load = @trip?.load() else return
-  @complaint = remarks.on_refusal(load.word, move, refusal)
-  show_bump(match refusal {
-    :blocked(obstacle) => obstacle.square()
-    :not_a_hinge(at) | :bent_vowel(at) => load.squares[at]
-    :not_one_letter | :unknown_word => return
-  })
+  complaints.forget()
 }

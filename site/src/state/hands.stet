@@ -3,6 +3,7 @@
 import ../rules/grid { Turn }
 import ../rules/pose { Carry, End, Swing }
 import ../rules/words
+import ./complaints
 import ./game
 import ./gestures { Piece }
 import ./measuring
@@ -38,7 +39,7 @@ pub fn mark_picked() {
 }
 
 pub fn type_letter(letter: u8) {
-  if measuring.is_out { return game.say(remarks.no_spelling) }
+  if measuring.is_out { return complaints.say(remarks.no_spelling) }
   at = game.picked else return ask_which()
   word = game.trip?.load().word else return
   game.attempt(:respell(words.with_letter(word, at, letter)))
@@ -51,9 +52,9 @@ pub fn change_to(word: Str) {
   game.attempt(:respell(word))
 
   // The ladders can be a screen or more below the mover who says why not.
-  if game.complaint is not none { Window.scroll_into_view("speech") }
+  if complaints.latest is not none { Window.scroll_into_view("speech") }
 }
 
 fn ask_which() {
-  game.say(if measuring.is_out { remarks.no_square_picked } else { remarks.nothing_picked })
+  complaints.say(if measuring.is_out { remarks.no_square_picked } else { remarks.nothing_picked })
 }

@@ -1,7 +1,8 @@
 // The yardstick and its marks. None of this is saved, and none of it changes the journey.
 import ../picture/motion
 import ../rules/pose { Carry }
-import ../rules/yardstick { Refusal, Yardstick }
+import ../rules/yardstick { Yardstick }
+import ./complaints
 import ./game
 import ./remarks
 import ./stage
@@ -32,14 +33,14 @@ pub fn take_out() {
   if trip.is_delivered() or @is_out { return }
   @stick = Yardstick.on(trip.load(), @kept_marks)
   stage.clear()
-  game.forget_refusal()
+  complaints.forget()
 }
 
 pub fn put_away() {
   @kept_marks = (@stick.take() else return).marks
   @history.clear()
   stage.clear()
-  game.forget_refusal()
+  complaints.forget()
 }
 
 pub fn take_out_or_put_away() {
@@ -53,7 +54,10 @@ pub fn attempt(carry: Carry) {
   trip = game.trip else return
   before = copy @stick else return
   var after = copy before
-  if after.carry(trip.job.hallway, carry) is some(why) { return complain(before, carry, why) }
+  if after.carry(trip.job.hallway, carry) is some(why) {
+    return complaints.say(remarks.on_yardstick_refusal(carry, why), bump_at: why.square(before))
+  }
+
   stage.play_from(motion.without_letters(before.squares), :carry(carry))
   move_on(Earlier { yardstick: before, carry }, after)
 }
@@ -61,7 +65,10 @@ pub fn attempt(carry: Carry) {
 pub fn toggle_mark(at: Int) {
   before = copy @stick else return
   var after = copy before
-  if after.toggle(at) is some(why) { return complain(before, none, why) }
+  if after.toggle(at) is some(why) {
+    return complaints.say(remarks.on_yardstick_refusal(none, why), bump_at: why.square(before))
+  }
+
   move_on(Earlier { yardstick: before }, after)
 }
 
@@ -73,19 +80,11 @@ pub fn undo() {
   }
 
   @stick = earlier.yardstick
-  game.forget_refusal()
+  complaints.forget()
 }
 
 fn move_on(earlier: Earlier, next: Yardstick) {
   @history.push(earlier)
   @stick = next
-  game.forget_refusal()
-}
-
-fn complain(held: Yardstick, carry: Carry?, refusal: Refusal) {
-  game.say(remarks.on_yardstick_refusal(carry, refusal))
-  game.show_bump(match refusal {
-    :blocked(obstacle) => obstacle.square()
-    :on_the_end(at) | :not_marked(at) | :bent(at) => held.squares[at]
-  })
+  complaints.forget()
 }

@@ -2,6 +2,7 @@
 import ../picture/canvas { Point }
 import ../rules/grid { Square }
 import ../rules/pose { End, Swing }
+import ./complaints
 import ./game
 import ./gestures { Piece }
 import ./hands
@@ -80,7 +81,7 @@ pub fn release(id: Int) {
     :mover(end) => if @aim is some(swing) {
       hands.carry(:swing(swing))
     } else {
-      game.say(remarks.on_being_tugged(end, measuring.is_out))
+      complaints.say(remarks.on_being_tugged(end, measuring.is_out))
     }
   }
 
