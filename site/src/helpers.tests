@@ -52,7 +52,7 @@ fn places_of(tab: BrowserTab, selector: Str) -> List<(Int, Int)> {
 }
 
 // Which letter is picked, counting from 1.
-pub fn picked(tab: BrowserTab) -> Int? {
+pub fn picked_letter(tab: BrowserTab) -> Int? {
   List
     .filled_by(7, at => at + 1)
     .first_where(number => tab.count(css(".letter:nth-of-type({number}) .picked")) > 0)
@@ -168,7 +168,7 @@ pub fn carry_beach_upstairs(tab: BrowserTab) {
   slide_to_corner(tab)
 
   // Pressing a picked letter's number would let go of it.
-  if picked(tab) != 3 { tab.press("3") }
+  if picked_letter(tab) != 3 { tab.press("3") }
   press_all(tab, ", [ up up up up")
   settle()
 }

@@ -7,11 +7,11 @@ import ../picture/word { Word }
 import ../rules/journey { Journey }
 import ../rules/pose { Swing }
 import ../state/complaints
-import ../state/game
 import ../state/gestures { Piece }
 import ../state/hands
 import ../state/hints
 import ../state/measuring
+import ../state/picking
 import ../state/pointer { Grip }
 import ../state/stage
 import ./handles { Ghost, Handles, Margins, Tracks }
@@ -54,10 +54,10 @@ pub view Board(trip: Journey) {
       <FoldingRule
         points={stage.sprite?.points else stick.squares.map(middle_of)}
         marks={stick.marks}
-        picked={game.picked}
+        picked={picking.picked}
       />
     } else {
-      <Word word={@sprite.word} points={@sprite.points} picked={game.picked}/>
+      <Word word={@sprite.word} points={@sprite.points} picked={picking.picked}/>
     }
     if @is_waiting { <Margins hallway={@hallway} piece={piece}/> }
     <Grips piece={piece}/>

@@ -1,11 +1,12 @@
 // The words that the load can become with one change.
 import icons { Icon }
-import ../state/hints
 import ../rules/load { Load }
 import ../rules/options { Effect, Option }
 import ../rules/words
-import ../state/game
+import ../state/hands
+import ../state/hints
 import ../state/measuring
+import ../state/picking
 
 pub view Speller(load: Load) {
   live all = options.for_load(load)
@@ -33,10 +34,10 @@ view OptionButton(option: Option) {
     class="plain option"
     class.locked={option.is_locked}
     class.hinted={hints.move == :respell(option.word)}
-    class.picked={game.picked == option.at}
+    class.picked={picking.picked == option.at}
     aria-label={if option.is_locked { "{option.word}, locked by a bend" } else { option.word }}
     disabled={measuring.is_out}
-    on.click={game.attempt(:respell(option.word))}
+    on.click={hands.respell(option.word)}
   >
     <Spelling word={option.word} changed={option.at}/>
     if option.is_locked { <Icon name={icons.lock}/> }

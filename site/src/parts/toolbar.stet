@@ -53,7 +53,7 @@ view HintButton() {
     on.pointerdown={presses.begin_on_hint(event)}
     on.click={
       if not presses.is_meant(event) { return }
-      if hints.move is some(move) { game.attempt(move) } else { hints.ask() }
+      if hints.move is some(move) { hands.attempt(move) } else { hints.ask() }
     }
   >
     if hints.move is none {

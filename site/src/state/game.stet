@@ -4,6 +4,7 @@ import ../rules/journey { Journey }
 import ../rules/load { Move }
 import ../rules/logbook { Attempt }
 import ./complaints
+import ./picking
 import ./remarks
 import ./saved
 import ./schedule
@@ -12,9 +13,6 @@ import ./stage
 // This is none until the hallway has been solved.
 pub var trip: Journey? = none
 pub var is_opening = true
-
-// The letter that the keyboard changes, or swings the word around.
-pub var picked: Int? = none
 
 pub var had_hint = false
 
@@ -31,7 +29,7 @@ task open_job {
 
   @trip = none
   @is_opening = true
-  @picked = none
+  picking.let_go()
   @abandoned = none
   stage.clear()
 
@@ -66,12 +64,6 @@ pub fn attempt(move: Move) {
   moved_on()
 }
 
-// Picks a letter, or lets go of it if it was picked already.
-pub fn pick(at: Int) {
-  if at >= (@trip?.load().word.size else 0) { return }
-  @picked = if @picked == at { none } else { at }
-}
-
 // Returns false if the hint is out of date, because another tab has played on.
 pub fn note_hint() -> Bool {
   @had_hint = true
@@ -97,7 +89,7 @@ pub fn start_over() {
   current = @trip else return
   @abandoned = (current, @had_hint)
   @trip = Journey(current.job)
-  @picked = none
+  picking.let_go()
   @had_hint = false
   stage.clear()
   moved_on()

@@ -51,7 +51,7 @@ fn type_character(event: KeyEvent) {
   if event.ctrl or event.meta or event.alt or event.repeat { return }
   [character] = event.key.upper_ascii().bytes else return
   match character {
-    '1'..='9' => game.pick(Int(character - '1'))
+    '1'..='9' => hands.pick(Int(character - '1'))
     'A'..='Z' => hands.type_letter(character)
     else => return
   }
