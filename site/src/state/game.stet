@@ -2,13 +2,12 @@
 import worker
 import ../rules/journey { Journey }
 import ../rules/load { Move }
-import ../rules/logbook { Attempt }
 import ./complaints
 import ./picking
 import ./remarks
-import ./saved
 import ./schedule
 import ./stage
+import ./tabs
 
 // This is none until the hallway has been solved.
 pub var trip: Journey? = none
@@ -18,9 +17,6 @@ pub var had_hint = false
 
 // What Start over threw away, and whether it had a hint. Undo brings it back until the next move.
 var abandoned: (Journey, Bool)? = none
-
-// The journey's saved attempt, as this tab last read or wrote it.
-var seen = Attempt { job: schedule.current }
 
 pub live can_undo = @trip?.moves.is_empty() == false or @abandoned is not none
 
@@ -35,15 +31,15 @@ task open_job {
 
   wanted = schedule.current
   job = await worker.run(() => wanted.job()) else wanted.job()
-  @seen = saved.book.attempt_at(wanted)
-  @trip = job.map(found => Journey.resume(found, @seen.moves))
-  @had_hint = @seen.had_hint
+  left_at = tabs.resume(wanted)
+  @trip = job.map(found => Journey.resume(found, left_at.moves))
+  @had_hint = left_at.had_hint
   @is_opening = false
   moved_on()
 }
 
 task follow_other_tabs {
-  restart on saved.book
+  restart on tabs.news
 
   catch_up()
 }
@@ -104,20 +100,15 @@ fn moved_on() {
 // own, and returns false.
 fn save() -> Bool {
   current = @trip else return false
-  @seen = saved.record(@seen, current, @had_hint) else {
-    catch_up()
-    return false
-  }
-
-  true
+  is_saved = tabs.save(current, @had_hint)
+  if not is_saved { catch_up() }
+  is_saved
 }
 
 // Takes on whatever another tab has done with this job.
 fn catch_up() {
   current = @trip else return
-  newest = saved.book.attempt_at(@seen.job)
-  if newest == @seen or not saved.book.has(@seen.job) { return }
-  @seen = newest
+  newest = tabs.take_news() else return
   @had_hint = newest.had_hint
   if newest.moves == current.moves { return }
   @trip = Journey.resume(current.job, newest.moves)
