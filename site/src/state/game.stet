@@ -9,14 +9,18 @@ import ./schedule
 import ./stage
 import ./tabs
 
+data Abandoned { trip: Journey, had_hint: Bool }
+
 // This is none until the hallway has been solved.
 pub var trip: Journey? = none
 pub var is_opening = true
-
 pub var had_hint = false
 
-// What Start over threw away, and whether it had a hint. Undo brings it back until the next move.
-var abandoned: (Journey, Bool)? = none
+// What Start over threw away. Undo brings it back until the next move.
+var abandoned: Abandoned? = none
+
+// This is false before the hallway has been solved, and after the delivery.
+pub live is_under_way = @trip is some(current) and not current.is_delivered()
 
 pub live can_undo = @trip?.moves.is_empty() == false or @abandoned is not none
 
@@ -68,10 +72,10 @@ pub fn note_hint() -> Bool {
 }
 
 pub fn undo() {
-  if @abandoned.take() is some((earlier, earlier_had_hint)) {
+  if @abandoned.take() is some(earlier) {
     // A hint since starting over could still help a journey that hasn't finished.
-    @had_hint = earlier_had_hint or (@had_hint and not earlier.is_delivered())
-    @trip = earlier
+    @had_hint = earlier.had_hint or (@had_hint and not earlier.trip.is_delivered())
+    @trip = earlier.trip
     return moved_on()
   }
 
@@ -83,7 +87,7 @@ pub fn undo() {
 
 pub fn start_over() {
   current = @trip else return
-  @abandoned = (current, @had_hint)
+  @abandoned = Abandoned { trip: current, had_hint: @had_hint }
   @trip = Journey(current.job)
   picking.let_go()
   @had_hint = false

@@ -35,7 +35,7 @@ var listener = shortcuts.Listener()
 
 pub fn press(event: KeyEvent) {
   // After the delivery, the arrow keys belong to the replay's slider.
-  if game.trip?.is_delivered() != false { return }
+  if not game.is_under_way { return }
   match @listener.press(event, commands) else return type_character(event) {
     :slide(direction) => hands.carry(:slide(direction))
     :swing(end, turn) => hands.swing_at_picked(end, turn)

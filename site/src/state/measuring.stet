@@ -25,7 +25,7 @@ task follow_journey {
   restart on game.trip
 
   put_away()
-  if game.trip?.is_delivered() != false { clear_marks() }
+  if not game.is_under_way { clear_marks() }
 }
 
 pub fn take_out() {
