@@ -28,7 +28,9 @@ pub fn read(text: Str) -> Salvage {
   found
 }
 
-// This is none unless every part can be read.
+// This is none unless every part can be read. `read` has the same logbook already, but `stet check`
+// only holds Logbook to the shape that's in people's saves while it's decoded as one value.
+// Decoding also refuses a leading byte-order mark, which `read` passes over.
 pub fn read_whole(text: Str) -> Logbook? {
   if read(text).is_damaged { none } else { json.try_decode<Logbook>(text) }
 }

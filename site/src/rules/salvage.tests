@@ -55,3 +55,8 @@ test "a name that's garbled is damage, and one that's only added or left out isn
 test "nothing is read from a text that's cut short, or isn't an object" {
   expect left_after(sound, each("", "null", "[]", "nonsense", sound.first_bytes(60))) == "damaged"
 }
+
+test "a saved game that begins with a byte-order mark isn't read whole, but loses no part" {
+  marked = "\u{feff}" + sound
+  expect read_whole(marked) is none and read(marked).book == read_whole(sound)
+}
