@@ -7,7 +7,7 @@ import ../picture/word { Word }
 import ../rules/journey { Journey }
 import ../rules/pose { Swing }
 import ../state/complaints
-import ../state/gestures { Piece }
+import ../state/gestures { Cargo }
 import ../state/hands
 import ../state/hints
 import ../state/measuring
@@ -32,7 +32,7 @@ pub view Board(trip: Journey) {
     pointer.cancel()
   }
 
-  piece = hands.piece else return
+  cargo = hands.cargo else return
 
   <svg
     class="board"
@@ -45,9 +45,9 @@ pub view Board(trip: Journey) {
     on.pointercancel={pointer.cancel()}
   >
     <Scenery hallway={@hallway}/>
-    if @is_waiting { <Tracks hallway={@hallway} piece={piece}/> }
+    if @is_waiting { <Tracks hallway={@hallway} cargo={cargo}/> }
     if @aim is some(swing) {
-      <Ghost hallway={@hallway} piece={piece} swing={swing}/>
+      <Ghost hallway={@hallway} cargo={cargo} swing={swing}/>
     }
     if measuring.stick is some(stick) {
       <Word word={@load.word} points={@load.squares.map(middle_of)} is_put_down={true}/>
@@ -59,9 +59,9 @@ pub view Board(trip: Journey) {
     } else {
       <Word word={@sprite.word} points={@sprite.points} picked={picking.picked}/>
     }
-    if @is_waiting { <Margins hallway={@hallway} piece={piece}/> }
-    <Grips piece={piece}/>
-    if @is_waiting { <Handles hallway={@hallway} piece={piece}/> }
+    if @is_waiting { <Margins hallway={@hallway} cargo={cargo}/> }
+    <Grips cargo={cargo}/>
+    if @is_waiting { <Handles hallway={@hallway} cargo={cargo}/> }
     if complaints.bump is some(bump) {
       <g class="bump" transform={middle_of(bump.square).translation()} key={bump.number}>
         <rect x="-28" y="-28" width="56" height="56" rx="10"/>
@@ -71,8 +71,8 @@ pub view Board(trip: Journey) {
 }
 
 // Unseen circles over the movers and the letters, for the pointer to take hold of.
-view Grips(piece: Piece) {
-  live points = piece.squares.map(middle_of)
+view Grips(cargo: Cargo) {
+  live points = cargo.squares.map(middle_of)
   live last = @points.size - 1
 
   <GripCircle grip={:mover(:first)} at={@points[0].toward(@points[1], -0.8)}/>

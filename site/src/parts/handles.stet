@@ -3,25 +3,25 @@ import ../picture/canvas { Point, middle_of }
 import ../picture/motion
 import ../rules/hallway { Hallway }
 import ../rules/pose { Swing }
-import ../state/gestures { Piece, Reach }
+import ../state/gestures { Cargo, Reach }
 import ../state/hands
 import ../state/pointer
 import ../state/remarks
 
-pub view Handles(hallway: Hallway, piece: Piece) {
-  live clear = gestures.reaches(hallway, piece).filter(reach => reach.is_clear)
+pub view Handles(hallway: Hallway, cargo: Cargo) {
+  live clear = gestures.reaches(hallway, cargo).filter(reach => reach.is_clear)
 
   <g class="handles">
     for reach in @clear {
-      <Handle swing={reach.swing} at={spread_out(reach, @clear)} label={label(piece, reach.swing)}/>
+      <Handle swing={reach.swing} at={spread_out(reach, @clear)} label={label(cargo, reach.swing)}/>
     }
   </g>
 }
 
 // An unseen circle round each handle, for a press that just misses it. These have to lie under the
 // handles and the grips, or one could take a press that was on its neighbor.
-pub view Margins(hallway: Hallway, piece: Piece) {
-  live clear = gestures.reaches(hallway, piece).filter(reach => reach.is_clear)
+pub view Margins(hallway: Hallway, cargo: Cargo) {
+  live clear = gestures.reaches(hallway, cargo).filter(reach => reach.is_clear)
 
   for reach in @clear {
     <g transform={spread_out(reach, @clear).translation()}>
@@ -38,9 +38,9 @@ pub view Margins(hallway: Hallway, piece: Piece) {
 }
 
 // The dotted lines that lead from the ends of the word to their handles.
-pub view Tracks(hallway: Hallway, piece: Piece) {
-  for reach in gestures.reaches(hallway, piece) if reach.is_clear {
-    <path class="track {reach.swing.end.name}" d={track(piece, reach.swing)}/>
+pub view Tracks(hallway: Hallway, cargo: Cargo) {
+  for reach in gestures.reaches(hallway, cargo) if reach.is_clear {
+    <path class="track {reach.swing.end.name}" d={track(cargo, reach.swing)}/>
   }
 }
 
@@ -56,16 +56,16 @@ fn spread_out(reach: Reach, all: [Reach]) -> Point {
   )
 }
 
-fn label(piece: Piece, swing: Swing) -> Text {
+fn label(cargo: Cargo, swing: Swing) -> Text {
   around = "Swing {remarks.name_of(swing.end)} {swing.turn.name} around"
-  word = piece.word else return "{around} square {swing.hinge + 1}"
+  word = cargo.word else return "{around} square {swing.hinge + 1}"
   "{around} letter {swing.hinge + 1}, {Char(word[swing.hinge])}"
 }
 
 // The quarter circle that the end of the word follows.
-fn track(piece: Piece, swing: Swing) -> Text {
-  tip = middle_of(gestures.tip(piece.squares, swing.end))
-  hinge = middle_of(piece.squares[swing.hinge])
+fn track(cargo: Cargo, swing: Swing) -> Text {
+  tip = middle_of(gestures.tip(cargo.squares, swing.end))
+  hinge = middle_of(cargo.squares[swing.hinge])
   radius = tip.distance_to(hinge).round()
   landing = tip.turned(hinge, motion.quarters(swing.turn))
   "M {tip.text()} A {radius} {radius} 0 0 {if swing.turn == :clockwise { 1 } else { 0 }} {landing.text()}"
@@ -104,20 +104,20 @@ view Handle(swing: Swing, at: Point, label: Str) {
 }
 
 // Where a swing would leave the letters, and any wall that they'd hit on the way.
-pub view Ghost(hallway: Hallway, piece: Piece, swing: Swing) {
-  live squares = pose.moved(piece.squares, :swing(swing))
-  live obstacle = pose.obstacle(hallway, piece.squares, :swing(swing))
+pub view Ghost(hallway: Hallway, cargo: Cargo, swing: Swing) {
+  live squares = pose.moved(cargo.squares, :swing(swing))
+  live obstacle = pose.obstacle(hallway, cargo.squares, :swing(swing))
 
   <g class="ghost-word" class.blocked={@obstacle is not none} aria-hidden="true">
     <path
       class="sweep"
-      d="{track(piece, swing)} L {middle_of(piece.squares[swing.hinge]).text()} Z"
+      d="{track(cargo, swing)} L {middle_of(cargo.squares[swing.hinge]).text()} Z"
     />
     for at, square in @squares key at {
       if not swing.moves(at) { continue }
       <g transform={middle_of(square).translation()}>
         <rect x="-24" y="-24" width="48" height="48" rx="6"/>
-        if piece.word is some(word) { <text>"{Char(word[at])}"</text> }
+        if cargo.word is some(word) { <text>"{Char(word[at])}"</text> }
       </g>
     }
     if @obstacle is some(found) {

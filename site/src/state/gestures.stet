@@ -6,14 +6,14 @@ import ../rules/load { Load }
 import ../rules/pose { Carry, End, Swing }
 import ../rules/words
 
-// All that the controls need to know of the thing that's being carried.
-pub data Piece { squares: List<Square>, hinges: List<Int>, word: Text? = none }
+// All that the controls need to know of the word or the yardstick that's being carried.
+pub data Cargo { squares: List<Square>, hinges: List<Int>, word: Text? = none }
 
-pub fn Piece.of_word(load: Load) -> Piece {
-  Piece { squares: load.squares, hinges: words.hinges(load.word), word: load.word }
+pub fn Cargo.of_word(load: Load) -> Cargo {
+  Cargo { squares: load.squares, hinges: words.hinges(load.word), word: load.word }
 }
 
-pub fn Piece.has_room(self, hallway: Hallway, carry: Carry) -> Bool {
+pub fn Cargo.has_room(self, hallway: Hallway, carry: Carry) -> Bool {
   pose.obstacle(hallway, @squares, carry) is none
 }
 
@@ -24,20 +24,20 @@ pub fn tip(squares: [Square], end: End) -> Square {
   squares[if end == :first { 0 } else { squares.size - 1 }]
 }
 
-pub fn reaches(hallway: Hallway, piece: Piece) -> List<Reach> {
-  pose.swings(piece.hinges).map(swing => Reach {
+pub fn reaches(hallway: Hallway, cargo: Cargo) -> List<Reach> {
+  pose.swings(cargo.hinges).map(swing => Reach {
     swing,
-    landing: tip(pose.moved(piece.squares, :swing(swing)), swing.end),
-    is_clear: piece.has_room(hallway, :swing(swing)),
+    landing: tip(pose.moved(cargo.squares, :swing(swing)), swing.end),
+    is_clear: cargo.has_room(hallway, :swing(swing)),
   })
 }
 
 // The swing that takes a mover nearest to the pointer, or none if they're nearest where they are.
-pub fn swing_toward(hallway: Hallway, piece: Piece, end: End, pointer: Point) -> Swing? {
-  choices = reaches(hallway, piece).filter(reach => reach.swing.end == end)
+pub fn swing_toward(hallway: Hallway, cargo: Cargo, end: End, pointer: Point) -> Swing? {
+  choices = reaches(hallway, cargo).filter(reach => reach.swing.end == end)
   nearest = try choices.min_by(reach => miss(reach, pointer))
   to_landing = pointer.distance_to(middle_of(nearest.landing))
-  if to_landing < pointer.distance_to(middle_of(tip(piece.squares, end))) {
+  if to_landing < pointer.distance_to(middle_of(tip(cargo.squares, end))) {
     nearest.swing
   } else {
     none

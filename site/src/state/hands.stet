@@ -6,15 +6,15 @@ import ../rules/pose { Carry, End, Swing }
 import ../rules/words
 import ./complaints
 import ./game
-import ./gestures { Piece }
+import ./gestures { Cargo }
 import ./measuring
 import ./picking
 import ./remarks
 
-pub live piece: Piece? = if measuring.stick is some(stick) {
-  Piece { squares: stick.squares, hinges: stick.marks }
+pub live cargo: Cargo? = if measuring.stick is some(stick) {
+  Cargo { squares: stick.squares, hinges: stick.marks }
 } else {
-  game.trip.map(trip => Piece.of_word(trip.load()))
+  game.trip.map(trip => Cargo.of_word(trip.load()))
 }
 
 pub live can_undo = if measuring.is_out { measuring.can_undo } else { game.can_undo }

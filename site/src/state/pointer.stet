@@ -4,7 +4,7 @@ import ../rules/grid { Square }
 import ../rules/pose { End, Swing }
 import ./complaints
 import ./game
-import ./gestures { Piece }
+import ./gestures { Cargo }
 import ./hands
 import ./measuring
 import ./remarks
@@ -17,7 +17,7 @@ data Drag { id: Int, grip: Grip, square: Square, has_moved: Bool = false }
 var drag: Drag? = none
 
 // An aim lapses as soon as the word moves or changes, which a key can make it do at any time.
-data Aim { swing: Swing, piece: Piece }
+data Aim { swing: Swing, cargo: Cargo }
 
 var latest_aim: Aim? = none
 
@@ -28,14 +28,14 @@ pub live aim: Swing? = if @latest_aim is some(latest) and latest == aim_for(late
   none
 }
 
-fn aim_for(swing: Swing?) -> Aim? { Aim { swing: try swing, piece: try hands.piece } }
+fn aim_for(swing: Swing?) -> Aim? { Aim { swing: try swing, cargo: try hands.cargo } }
 
 pub fn grab(grip: Grip, id: Int) {
   if @drag is some(held) and held.id != id { return }
-  piece = hands.piece else return
+  cargo = hands.cargo else return
   square = match grip {
-    :letter(at) => piece.squares[at]
-    :mover(end) => gestures.tip(piece.squares, end)
+    :letter(at) => cargo.squares[at]
+    :mover(end) => gestures.tip(cargo.squares, end)
   }
 
   @drag = Drag { id, grip, square }
@@ -44,11 +44,11 @@ pub fn grab(grip: Grip, id: Int) {
 
 pub fn move_to(point: Point, id: Int) {
   trip = game.trip else return
-  piece = hands.piece else return
+  cargo = hands.cargo else return
   edit held = @drag else return
   if held.id != id { return }
   match held.grip {
-    :mover(end) => @latest_aim = aim_for(gestures.swing_toward(trip.job.hallway, piece, end, point))
+    :mover(end) => @latest_aim = aim_for(gestures.swing_toward(trip.job.hallway, cargo, end, point))
     :letter(at) => if point.square() != held.square {
       held.square = point.square()
       held.has_moved = true
@@ -62,9 +62,9 @@ fn pull(at: Int, target: Square) {
   loop {
     trip = game.trip else return
     if trip.is_delivered() { return }
-    piece = hands.piece else return
-    wanted = gestures.slides_toward(piece.squares[at], target)
-    direction = wanted.first_where(way => piece.has_room(trip.job.hallway, :slide(way))) else {
+    cargo = hands.cargo else return
+    wanted = gestures.slides_toward(cargo.squares[at], target)
+    direction = wanted.first_where(way => cargo.has_room(trip.job.hallway, :slide(way))) else {
       // Trying it anyway shows what's in the way.
       return hands.carry(:slide(wanted.first() else return))
     }
