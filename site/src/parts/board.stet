@@ -14,7 +14,7 @@ import ../state/measuring
 import ../state/picking
 import ../state/pointer { Grip }
 import ../state/stage
-import ./handles { Ghost, Handles, Margins, Tracks }
+import ./handles { Ghost, Handle, Knobs, Margins, Tracks }
 
 pub view Board(trip: Journey) {
   live hallway = trip.job.hallway
@@ -23,6 +23,11 @@ pub view Board(trip: Journey) {
   live aim: Swing? = pointer.aim
     else if hints.move is some(:carry(:swing(swing))) { swing } else { none }
   live is_waiting = stage.is_still and not trip.is_delivered()
+  live offered: List<Handle> = if @is_waiting and hands.cargo is some(held) {
+    handles.lay_out(@hallway, held)
+  } else {
+    []
+  }
 
   // A drag that was going on when the last board went away never heard its end. Nor may one
   // that began on the yardstick go on to move the word.
@@ -45,7 +50,7 @@ pub view Board(trip: Journey) {
     on.pointercancel={pointer.cancel()}
   >
     <Scenery hallway={@hallway}/>
-    if @is_waiting { <Tracks hallway={@hallway} cargo={cargo}/> }
+    if @is_waiting { <Tracks handles={@offered}/> }
     if @aim is some(swing) {
       <Ghost hallway={@hallway} cargo={cargo} swing={swing}/>
     }
@@ -59,9 +64,9 @@ pub view Board(trip: Journey) {
     } else {
       <Word word={@sprite.word} points={@sprite.points} picked={picking.picked}/>
     }
-    if @is_waiting { <Margins hallway={@hallway} cargo={cargo}/> }
+    if @is_waiting { <Margins handles={@offered}/> }
     <Grips cargo={cargo}/>
-    if @is_waiting { <Handles hallway={@hallway} cargo={cargo}/> }
+    if @is_waiting { <Knobs handles={@offered}/> }
     if complaints.bump is some(bump) {
       <g class="bump" transform={middle_of(bump.square).translation()} key={bump.number}>
         <rect x="-28" y="-28" width="56" height="56" rx="10"/>

@@ -8,29 +8,39 @@ import ../state/hands
 import ../state/pointer
 import ../state/remarks
 
-pub view Handles(hallway: Hallway, cargo: Cargo) {
-  live clear = gestures.reaches(hallway, cargo).filter(reach => reach.is_clear)
+// `track` is the path that leads to it from the end of the word.
+pub data Handle { key swing: Swing, at: Point, label: Text, track: Text }
 
+// There's one for each swing that's clear. The board draws them in three layers.
+pub fn lay_out(hallway: Hallway, cargo: Cargo) -> List<Handle> {
+  clear = gestures.reaches(hallway, cargo).filter(reach => reach.is_clear)
+  clear.map(reach => Handle {
+    swing: reach.swing,
+    at: spread_out(reach, clear),
+    label: label(cargo, reach.swing),
+    track: track(cargo, reach.swing),
+  })
+}
+
+pub view Knobs(handles: [Handle]) {
   <g class="handles">
-    for reach in @clear {
-      <Handle swing={reach.swing} at={spread_out(reach, @clear)} label={label(cargo, reach.swing)}/>
+    for handle in handles {
+      <Knob swing={handle.swing} at={handle.at} label={handle.label}/>
     }
   </g>
 }
 
-// An unseen circle round each handle, for a press that just misses it. These have to lie under the
-// handles and the grips, or one could take a press that was on its neighbor.
-pub view Margins(hallway: Hallway, cargo: Cargo) {
-  live clear = gestures.reaches(hallway, cargo).filter(reach => reach.is_clear)
-
-  for reach in @clear {
-    <g transform={spread_out(reach, @clear).translation()}>
+// An unseen circle round each knob, for a press that just misses it. These have to lie under the
+// knobs and the grips, or one could take a press that was on its neighbor.
+pub view Margins(handles: [Handle]) {
+  for handle in handles {
+    <g transform={handle.at.translation()}>
       <circle
         class="margin"
         r="24"
         role="presentation"
-        on.click={choose(reach.swing)}
-        on.pointerenter={pointer.aim_at(reach.swing)}
+        on.click={choose(handle.swing)}
+        on.pointerenter={pointer.aim_at(handle.swing)}
         on.pointerleave={pointer.aim_at(none)}
       />
     </g>
@@ -38,9 +48,9 @@ pub view Margins(hallway: Hallway, cargo: Cargo) {
 }
 
 // The dotted lines that lead from the ends of the word to their handles.
-pub view Tracks(hallway: Hallway, cargo: Cargo) {
-  for reach in gestures.reaches(hallway, cargo) if reach.is_clear {
-    <path class="track {reach.swing.end.name}" d={track(cargo, reach.swing)}/>
+pub view Tracks(handles: [Handle]) {
+  for handle in handles {
+    <path class="track {handle.swing.end.name}" d={handle.track}/>
   }
 }
 
@@ -76,7 +86,7 @@ fn choose(swing: Swing) {
   hands.carry(:swing(swing))
 }
 
-view Handle(swing: Swing, at: Point, label: Str) {
+view Knob(swing: Swing, at: Point, label: Str) {
   <g
     class="handle {swing.end.name}"
     transform={at.translation()}
