@@ -11,7 +11,7 @@ import ../rules/logbook { Star }
 import ../state/game
 import ../state/replay
 import ../state/schedule
-import ./ladder { Ladder }
+import ./ladder { ReplayLadder }
 
 pub view Delivery(trip: Journey) {
   task start { replay.begin() }
@@ -29,12 +29,7 @@ pub view Delivery(trip: Journey) {
     </section>
     <aside class="clipboard">
       <Receipt trip={trip}/>
-      <Ladder
-        rungs={trip.ladder()}
-        moves_made={replay.moves_half_shown}
-        is_replay={true}
-        on.choose={replay.go_to(value)}
-      />
+      <ReplayLadder rungs={trip.ladder()}/>
       <Onward/>
     </aside>
   </main>

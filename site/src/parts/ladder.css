@@ -4,11 +4,11 @@
 .ladder button:disabled { opacity: 0.7; cursor: not-allowed; }
 
 /* During play the ladder lies on its side, and wraps. */
-.ladder:not(.tall) { flex-wrap: wrap; row-gap: 0.5rem; padding-left: 3px; }
+.ladder.flat { flex-wrap: wrap; row-gap: 0.5rem; padding-left: 3px; }
 
-.ladder:not(.tall) li { margin: 0 0 0 -3px; border: 3px solid var(--wood); }
-.ladder:not(.tall) button { min-height: 2.75rem; padding-inline: 0.55rem; }
-.ladder:not(.tall) button:focus-visible { outline-color: var(--ivory); outline-offset: -4px; }
+.ladder.flat li { margin: 0 0 0 -3px; border: 3px solid var(--wood); }
+.ladder.flat button { min-height: 2.75rem; padding-inline: 0.55rem; }
+.ladder.flat button:focus-visible { outline-color: var(--ivory); outline-offset: -4px; }
 
 /* Beside the replay it stands up, and scrolls by itself to leave the replay where it is. */
 .tall {

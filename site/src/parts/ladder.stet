@@ -3,55 +3,60 @@ import ../rules/journey { Rung }
 import ../rules/words
 import ../state/hands
 import ../state/measuring
+import ../state/replay
 import ./speller { Spelling }
 
-// The current rung is the last one that had been reached after `moves_made`. Pressing a word
-// changes to it, except beside the replay, where it chooses the move that made the word.
-pub view Ladder(
-  rungs: [Rung],
-  moves_made: Int,
-  label: Str = "The words so far",
-  is_replay: Bool = false,
-  on.choose: Int,
-) {
-  live current = rungs.find_last_where(rung => rung.moves_made <= moves_made)
+// During play, pressing a word changes to it. `current` is the place of the one that's carried.
+pub view Ladder(listed: [Text], current: Int, label: Str) {
+  <ol class="ladder flat" aria-label={label}>
+    for i, word in listed key i {
+      <li aria-current={if i == current { "step" }}>
+        <button
+          class="plain"
+          aria-label="Change to word {i + 1}, {word}"
+          disabled={measuring.is_out}
+          on.click={hands.change_to(word)}
+        >
+          <Spelling word={word} changed={changed_letter(listed, i)}/>
+        </button>
+      </li>
+    }
+  </ol>
+}
+
+// Beside the replay, pressing a word goes to the move that made it.
+pub view ReplayLadder(rungs: [Rung]) {
+  live listed = rungs.map(rung => rung.word)
+  live current = rungs.find_last_where(rung => rung.moves_made <= replay.moves_half_shown)
 
   // The list keeps up with the replay.
   task show_current {
-    run while is_replay
     restart on @current
 
     await next_draw()
     Window.scroll_into_view("current-rung")
   }
 
-  <ol class="ladder" class.tall={is_replay} aria-label={label}>
+  <ol class="ladder tall" aria-label="The words so far">
     for i, rung in rungs key i {
-      changed = if i == 0 { none } else { words.changed_position(rungs[i - 1].word, rung.word) }
       <li
-        id={if is_replay and i == @current { "current-rung" }}
+        id={if i == @current { "current-rung" }}
         aria-current={if i == @current { "step" }}
-        class.ahead={rung.moves_made > moves_made}
+        class.ahead={rung.moves_made > replay.moves_half_shown}
       >
-        if is_replay {
-          <button
-            class="plain"
-            aria-label="Go to word {i + 1}, {rung.word}"
-            on.click={on.choose(rung.moves_made)}
-          >
-            <Spelling word={rung.word} changed={changed}/>
-          </button>
-        } else {
-          <button
-            class="plain"
-            aria-label="Change to word {i + 1}, {rung.word}"
-            disabled={measuring.is_out}
-            on.click={hands.change_to(rung.word)}
-          >
-            <Spelling word={rung.word} changed={changed}/>
-          </button>
-        }
+        <button
+          class="plain"
+          aria-label="Go to word {i + 1}, {rung.word}"
+          on.click={replay.go_to(rung.moves_made)}
+        >
+          <Spelling word={rung.word} changed={changed_letter(@listed, i)}/>
+        </button>
       </li>
     }
   </ol>
+}
+
+// Where a word differs from the one before it.
+fn changed_letter(listed: [Text], i: Int) -> Int? {
+  if i == 0 { none } else { words.changed_position(listed[i - 1], listed[i]) }
 }

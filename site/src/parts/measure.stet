@@ -1,6 +1,6 @@
 // The yardstick's buttons and its marks, and the words that have those hinges.
 import icons { Icon }
-import ../rules/journey { Journey, Rung }
+import ../rules/journey { Journey }
 import ../state/findings
 import ../state/measuring
 import ../state/presses
@@ -36,11 +36,7 @@ pub view Measure(trip: Journey) {
     }
     <div class="way" aria-live="polite">
       if findings.shown_way is some(way) {
-        <Ladder
-          rungs={List.filled_by(way.words.size, i => Rung { word: way.words[i], moves_made: i })}
-          moves_made={way.reached}
-          label="The way there"
-        />
+        <Ladder listed={way.words} current={way.reached} label="The way there"/>
       }
     </div>
   </section>

@@ -14,6 +14,7 @@ import ./speller { Speller }
 import ./toolbar { Toolbar }
 
 pub view Play(trip: Journey) {
+  live so_far = trip.ladder().map(rung => rung.word)
   live small_talk = if measuring.stick is some(stick) {
     remarks.on_measuring(trip.job.hallway, stick)
   } else {
@@ -36,7 +37,7 @@ pub view Play(trip: Journey) {
             "{trip.changes().with_noun("change", "changes")} · par {trip.job.par()}"
           </p>
         </header>
-        <Ladder rungs={trip.ladder()} moves_made={trip.moves.size}/>
+        <Ladder listed={@so_far} current={@so_far.size - 1} label="The words so far"/>
       </section>
     </aside>
   </main>
