@@ -1,6 +1,4 @@
-.help { width: min(48rem, 100vw - 1.5rem); max-width: none; background: var(--night); }
-header { display: flex; justify-content: space-between; align-items: center; }
-h2 { font: 700 1.25rem var(--font-letters); }
+.help { --modal-width: 48rem; }
 
 .lessons { display: grid; grid-template-columns: repeat(auto-fit, minmax(12rem, 1fr)); gap: 1.25rem; }
 .lessons svg { display: block; width: 100%; max-height: 9rem; border-radius: 0.5rem; background: #dcb584; }

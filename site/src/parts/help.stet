@@ -1,25 +1,12 @@
-import icons { Icon }
-import widgets/dialog
 import widgets/shortcuts
 import ../picture/canvas { Point }
 import ../picture/folding_rule { FoldingRule }
 import ../picture/word { Word }
 import ../state/keys
-import ../state/presses
+import ./modal { Modal }
 
 pub view Help(on.close) {
-  <dialog.Dialog
-    class="help"
-    aria-label="How to play"
-    on.close={on.close()}
-    on.pointerdown={presses.begin_elsewhere(event)}
-  >
-    <header>
-      <h2>"How to play"</h2>
-      <button class="ghost icon" aria-label="Close" on.click={on.close()}>
-        <Icon name={icons.x}/>
-      </button>
-    </header>
+  <Modal class="help" title="How to play" on.close={on.close()}>
     <p>"Help Alf and Zoe get every letter onto the stairs. It will never go as it's spelled."</p>
     <div class="lessons">
       <Lesson title="Slide" word="CHEST" bend={none}>
@@ -44,7 +31,7 @@ pub view Help(on.close) {
       </p>
       <shortcuts.Sheet commands={keys.commands}/>
     </details>
-  </dialog.Dialog>
+  </Modal>
 }
 
 view Lesson(title: Str, word: Str, bend: Int?, children: view()) {

@@ -1,6 +1,4 @@
-.jobs { width: min(40rem, 100vw - 1.5rem); max-width: none; background: var(--night); }
-header { display: flex; justify-content: space-between; align-items: center; }
-h2 { font: 700 1.25rem var(--font-letters); }
+.jobs { --modal-width: 40rem; }
 .street { display: flex; flex-wrap: wrap; gap: 1.5rem; align-items: flex-end; }
 
 .house {

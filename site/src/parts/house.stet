@@ -1,28 +1,15 @@
 // The house from the street, with a window for each floor, and the odd jobs below it.
-import icons { Icon }
-import widgets/dialog
 import ../picture/van { Van }
 import ../rules/assignment { Assignment }
 import ../rules/floors
 import ../rules/odd_jobs { Bulk }
-import ../state/presses
 import ../state/saved
 import ../state/schedule
+import ./modal { Modal }
 import ./star { StarShape }
 
 pub view House(on.close) {
-  <dialog.Dialog
-    class="jobs"
-    aria-label="Choose a job"
-    on.close={on.close()}
-    on.pointerdown={presses.begin_elsewhere(event)}
-  >
-    <header>
-      <h2>"Choose a job"</h2>
-      <button class="ghost icon" aria-label="Close" on.click={on.close()}>
-        <Icon name={icons.x}/>
-      </button>
-    </header>
+  <Modal class="jobs" title="Choose a job" on.close={on.close()}>
     <div class="street">
       <nav class="house" aria-label="Floors">
         for number in reverse 1..=floors.count { <Storey number={number} on.choose={on.close()}/> }
@@ -47,7 +34,7 @@ pub view House(on.close) {
         }
       </section>
     </div>
-  </dialog.Dialog>
+  </Modal>
 }
 
 view Storey(number: floors.Number, on.choose) {

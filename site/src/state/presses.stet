@@ -11,7 +11,6 @@ data Press { x: F64, y: F64, time_stamp: F64 }
 var latest_elsewhere: Press? = none
 var has_slipped = false
 
-// A dialog keeps its presses from the page, so each has to call this too.
 pub fn begin_elsewhere(event: PointerEvent) {
   @latest_elsewhere = Press { x: event.client_x, y: event.client_y, time_stamp: event.time_stamp }
 }
