@@ -2,6 +2,8 @@
 .buttons { display: flex; flex-wrap: wrap; gap: 0.375rem 0.5rem; align-items: center; }
 small { color: #a9bdd1; }
 .way:empty { margin-top: -0.5rem; }
+
+/* Show the way is another file's button, and gets these rules by having a class from this one. */
 .buttons button { min-height: 2.5rem; background: #213b56; }
 .buttons button:enabled:hover { background: #2f5277; }
 

@@ -3,7 +3,7 @@ import icons { Icon }
 import ../rules/journey { Journey }
 import ../state/findings
 import ../state/measuring
-import ../state/presses
+import ./hint_button { HintButton }
 import ./ladder { Ladder }
 import ./nearest_words { NearestWords }
 
@@ -24,13 +24,9 @@ pub view Measure(trip: Journey) {
     }
     if findings.can_show_way {
       <div class="buttons">
-        <button
-          aria-describedby="cost-of-way"
-          on.pointerdown={presses.begin_on_hint(event)}
-          on.click={if presses.is_meant(event) { findings.show_way() }}
-        >
+        <HintButton gives={:whole_way} class="show-way" aria-describedby="cost-of-way">
           <Icon name={icons.lightbulb}/>"Show the way"
-        </button>
+        </HintButton>
         <small id="cost-of-way">"Counts as a hint"</small>
       </div>
     }

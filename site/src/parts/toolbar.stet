@@ -6,7 +6,7 @@ import ../rules/journey { Journey }
 import ../state/game
 import ../state/hands
 import ../state/measuring
-import ../state/presses
+import ./hint_button { HintButton }
 
 pub view Toolbar(trip: Journey) {
   <div class="toolbar">
@@ -27,7 +27,7 @@ pub view Toolbar(trip: Journey) {
       >
         <Icon name={icons.skip_back}/><span class="wide-only">"Start over"</span>
       </button>
-      <HintButton/>
+      <HintOrDoIt/>
     </div>
   </div>
 }
@@ -43,23 +43,18 @@ view SlideButton(direction: Direction, children: view()) {
   </button>
 }
 
-// The first press asks for a hint, and the second follows it.
-view HintButton() {
-  <button
+view HintOrDoIt() {
+  <HintButton
+    gives={:next_move}
     class="hint"
     aria-label={if hints.move is none { "Hint" } else { "Do it" }}
     disabled={measuring.is_out}
     aria-busy={hints.ask.running}
-    on.pointerdown={presses.begin_on_hint(event)}
-    on.click={
-      if not presses.is_meant(event) { return }
-      if hints.move is some(move) { hands.attempt(move) } else { hints.ask() }
-    }
   >
     if hints.move is none {
       <Icon name={icons.lightbulb}/><span class="wide-only">"Hint"</span>
     } else {
       <Icon name={icons.check}/><span class="wide-only">"Do it"</span>
     }
-  </button>
+  </HintButton>
 }

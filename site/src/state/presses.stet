@@ -1,5 +1,6 @@
 // Tells a press of a hint's button from the second half of a double press that began elsewhere.
 // Stet drops a second half that lands on the same spot, but not one that slips to the next button.
+// The page and Modal report the presses elsewhere, and HintButton does the rest.
 
 const double_press_milliseconds = 500.0
 
