@@ -6,13 +6,30 @@
   --font-letters: Rockwell, "Roboto Slab", "Bitter", "DejaVu Serif", Georgia, serif;
   --font-heading: var(--font-letters);
   --font-size: 15px;
+
+  /* Backgrounds and buttons. A dark button is the color of the panel. */
   --night: #1b3149;
   --panel: #132436;
   --rule: #ffffff1f;
+  --button: #213b56;
+  --button-lit: #2f5277;
+  --dark-button-lit: #2b4a6b;
+
+  /* Text. */
   --ivory: #fdf8ea;
+  --soft-text: #c5d4e3;
+  --faint-text: #a9bdd1;
   --ink: #241d15;
+
+  /* The things in the hallway. */
+  --plaster: #e9e2d0;
+  --floorboard: #dcb584;
+  --beam: #33302e;
   --brass: #f5c044;
+  --dark-brass: #8a5a0c;
+  --picked-ring: #1560bd;
   --yardstick: #7fe3f5;
+  --yardstick-ink: #06263a;
   --first-mover: #17948c;
   --first-skin: #f0c3a0;
   --last-mover: #dc5a28;
@@ -33,8 +50,8 @@ html, body { background: var(--panel); }
 
 button { touch-action: manipulation; }
 
-.masthead button:not(.ghost), .onward button:not(.primary) { background: #213b56; }
-.masthead button:enabled:hover, .onward button:not(.primary):hover { background: #2f5277; }
+.masthead button:not(.ghost), .onward button:not(.primary) { background: var(--button); }
+.masthead button:enabled:hover, .onward button:not(.primary):hover { background: var(--button-lit); }
 
 .masthead {
   display: flex;
@@ -45,7 +62,7 @@ button { touch-action: manipulation; }
 }
 
 .masthead hgroup { display: flex; flex: 1; gap: 1rem; align-items: baseline; }
-.masthead p { margin: 0; color: #a9bdd1; }
+.masthead p { margin: 0; color: var(--faint-text); }
 .masthead button { flex: none; }
 
 h1 { margin: 0; color: var(--ivory); font-size: 1.35rem; }
@@ -68,7 +85,7 @@ main { display: grid; grid-template: minmax(0, 1fr) / minmax(23rem, 1fr) minmax(
     radial-gradient(#244463, var(--night) 75%);
 }
 
-.hall.waiting { place-items: center; grid-template: 1fr / 1fr; color: #c5d4e3; font-size: 1.1rem; }
+.hall.waiting { place-items: center; grid-template: 1fr / 1fr; color: var(--soft-text); font-size: 1.1rem; }
 
 .waiting p { display: grid; gap: 1rem; text-align: center; }
 
@@ -78,7 +95,7 @@ main { display: grid; grid-template: minmax(0, 1fr) / minmax(23rem, 1fr) minmax(
 .toolbar:has(.group) { flex-wrap: wrap; }
 .toolbar .group { display: flex; gap: 0.375rem; }
 .toolbar button { min-width: 2.75rem; min-height: 2.75rem; background: var(--panel); }
-.toolbar button:enabled:hover { background: #2b4a6b; }
+.toolbar button:enabled:hover { background: var(--dark-button-lit); }
 
 /* In a narrow hall the buttons give up their words, and then their gaps, but never their size. */
 @container (width < 34rem) {

@@ -27,7 +27,7 @@
 .ghost-word { --color: white; pointer-events: none; }
 .ghost-word.blocked { --color: #ff6a5e; }
 .sweep { fill: var(--color); opacity: 0.28; }
-rect { fill: var(--color); fill-opacity: 0.6; stroke: #33302e; stroke-width: 2; stroke-dasharray: 6 5; }
+rect { fill: var(--color); fill-opacity: 0.6; stroke: var(--beam); stroke-width: 2; stroke-dasharray: 6 5; }
 .cross { stroke: #d5160a; stroke-width: 8; stroke-linecap: round; }
 
 text {

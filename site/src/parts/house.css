@@ -38,7 +38,7 @@
 .window {
   flex: 1;
   padding: 0.1rem;
-  border: 2px solid #e9e2d0;
+  border: 2px solid var(--plaster);
   background: var(--panel);
   font: 700 0.9rem/1.4 var(--font-letters);
   letter-spacing: 0.12em;
@@ -51,6 +51,6 @@
 
 .odd-jobs { display: grid; flex: 2 1 12rem; gap: 0.6rem; }
 .odd-jobs h3, .odd-jobs p { margin: 0; }
-.odd-jobs p { color: #c5d4e3; font-size: 0.9rem; }
+.odd-jobs p { color: var(--soft-text); font-size: 0.9rem; }
 .odd-jobs button { justify-content: space-between; min-height: 2.75rem; background: var(--panel); }
-.odd-jobs button:hover { background: #2b4a6b; }
+.odd-jobs button:hover { background: var(--dark-button-lit); }

@@ -29,7 +29,7 @@
 .tall li:first-child { border-top: 4px solid var(--wood); }
 .tall button { padding: 0.3rem; }
 .tall .ahead button { opacity: 0.55; }
-li[aria-current] { background: #2f5277; }
+li[aria-current] { background: var(--button-lit); }
 
 /* A phone has no room for the receipt between the replay and its words. */
 @media (max-width: 52rem) and (orientation: portrait), (width < 40rem), (max-height: 30rem) {

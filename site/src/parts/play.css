@@ -7,4 +7,4 @@
 }
 
 header { display: flex; justify-content: space-between; align-items: baseline; }
-.totals { margin: 0; color: #c5d4e3; }
+.totals { margin: 0; color: var(--soft-text); }

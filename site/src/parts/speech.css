@@ -3,7 +3,7 @@
 .last { --overalls: var(--last-mover); --skin: var(--last-skin); }
 
 svg { flex: none; width: 3.25rem; height: 3.25rem; }
-.backdrop { fill: #e9e2d0; }
+.backdrop { fill: var(--plaster); }
 .overalls { fill: var(--overalls); }
 .face { fill: var(--skin); }
 .hair { fill: #33231a; }

@@ -7,4 +7,4 @@
   stroke-linejoin: round;
 }
 
-.earned { fill: var(--brass); stroke: #8a5a0c; stroke-opacity: 1; }
+.earned { fill: var(--brass); stroke: var(--dark-brass); stroke-opacity: 1; }

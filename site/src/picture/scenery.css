@@ -1,9 +1,9 @@
 .wall-shadow, .wall, .skirting { stroke-linejoin: round; }
 .wall-shadow { stroke: #0b1622; stroke-width: 34; opacity: 0.55; translate: 0 7px; }
-.wall { stroke: #e9e2d0; stroke-width: 28; }
+.wall { stroke: var(--plaster); stroke-width: 28; }
 .skirting { stroke: #5b3d27; stroke-width: 7; }
 
-.wood { fill: #dcb584; }
+.wood { fill: var(--floorboard); }
 .darker-wood { fill: #d3a975; }
 .grain { stroke: #a97c48; stroke-opacity: 0.22; }
 .seam { stroke: #8b6236; stroke-opacity: 0.5; stroke-width: 1.5; }

@@ -1,10 +1,10 @@
 .shadow, .beam, .arms { fill: none; stroke-linecap: round; stroke-linejoin: round; }
 .shadow { stroke: #35200c; stroke-opacity: 0.28; stroke-width: 54; translate: 3px 7px; }
-.beam { stroke: #33302e; stroke-width: 34; }
+.beam { stroke: var(--beam); stroke-width: 34; }
 
-.block { fill: var(--ivory); stroke: #33302e; stroke-width: 2.5; }
+.block { fill: var(--ivory); stroke: var(--beam); stroke-width: 2.5; }
 .brass { fill: var(--brass); stroke: #6b4508; stroke-width: 2.5; }
-.rivets { fill: none; stroke: #8a5a0c; stroke-width: 3; stroke-linecap: round; stroke-dasharray: 0 17.67; }
+.rivets { fill: none; stroke: var(--dark-brass); stroke-width: 3; stroke-linecap: round; stroke-dasharray: 0 17.67; }
 
 text {
   fill: var(--ink);
@@ -31,5 +31,5 @@ text {
 .cap { fill: color-mix(in srgb, var(--overalls) 62%, black); stroke: #fff8; }
 .button { fill: #fffc; }
 
-.picked { fill: #ffffff80; stroke: #1560bd; stroke-width: 4; }
+.picked { fill: #ffffff80; stroke: var(--picked-ring); stroke-width: 4; }
 .faint { opacity: 0.4; }
