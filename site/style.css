@@ -91,20 +91,6 @@ main { display: grid; grid-template: minmax(0, 1fr) / minmax(23rem, 1fr) minmax(
 
 .board { width: 100%; height: 100%; user-select: none; -webkit-user-select: none; }
 
-.toolbar { display: flex; gap: 1.5rem; justify-content: center; align-items: center; }
-.toolbar:has(.group) { flex-wrap: wrap; }
-.toolbar .group { display: flex; gap: 0.375rem; }
-.toolbar button { min-width: 2.75rem; min-height: 2.75rem; background: var(--panel); }
-.toolbar button:enabled:hover { background: var(--dark-button-lit); }
-
-/* In a narrow hall the buttons give up their words, and then their gaps, but never their size. */
-@container (width < 34rem) {
-  .toolbar { --space: clamp(0rem, (100cqi - 7 * 2.75rem) / 8, 0.25rem); gap: calc(2 * var(--space)); }
-  .toolbar .group { gap: var(--space); }
-  .toolbar button { padding-inline: 0; }
-  .toolbar .wide-only { display: none; }
-}
-
 .hinted { outline: 3px solid #7be0a0; outline-offset: 2px; }
 
 .clipboard {
@@ -123,10 +109,9 @@ main { display: grid; grid-template: minmax(0, 1fr) / minmax(23rem, 1fr) minmax(
   .masthead { padding: 0.5rem 0.75rem; }
   h1 { font-size: 1rem; line-height: 1.15; }
   .masthead button[aria-haspopup] svg:first-child { display: none; }
-  .hall { display: block; padding: 0.25rem 0.25rem 0.75rem; }
+  .hall { container-name: stacked; display: block; padding: 0.25rem 0.25rem 0.75rem; }
   .hall.waiting { display: grid; height: 60dvh; }
   .board { display: block; height: auto; max-height: 52dvh; margin-bottom: 0.25rem; }
-  .toolbar:not(:has(.group)) { gap: 0.5rem; padding-inline: 0.25rem; }
   .clipboard { gap: 0.9rem; padding: 0.75rem; border: 0; }
 }
 
@@ -134,11 +119,7 @@ main { display: grid; grid-template: minmax(0, 1fr) / minmax(23rem, 1fr) minmax(
 @media (max-height: 30rem) and (min-width: 34rem) {
   .masthead { padding-block: 0.2rem; }
   main { grid-template-columns: minmax(0, 1fr) 17rem; min-height: 12.25rem; }
-  .hall { padding: 0.25rem 0.5rem; }
-  .hall:has(.group) { grid-template: minmax(0, 1fr) / minmax(0, 1fr) auto; }
-  .toolbar:has(.group) { gap: 0.25rem; }
-  .toolbar .group { flex-direction: column; gap: 0.25rem; }
-  .toolbar button { padding-inline: 0; }
-  .toolbar .wide-only { display: none; }
+  .hall { container-name: sideways; padding: 0.25rem 0.5rem; }
+  .hall.playing { grid-template: minmax(0, 1fr) / minmax(0, 1fr) auto; }
   .clipboard { gap: 0.75rem; padding: 0.75rem; }
 }

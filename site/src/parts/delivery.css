@@ -9,9 +9,6 @@
 
 .trail.first { stroke: var(--first-mover); stroke-width: 8; }
 
-input[type="range"] { flex: 0 1 20rem; min-width: 0; }
-.move-count { flex: none; min-width: 7.5rem; color: var(--soft-text); font-variant-numeric: tabular-nums; }
-
 .receipt {
   display: grid;
   gap: 0.5rem;

@@ -1,6 +1,4 @@
 // The end of a job: a replay of the journey, beside the list of words that the load became.
-import icons { Icon }
-import ./star { StarShape }
 import ../picture/canvas { line_through }
 import ../picture/motion
 import ../picture/scenery { Scenery }
@@ -12,6 +10,8 @@ import ../state/game
 import ../state/replay
 import ../state/schedule
 import ./ladder { ReplayLadder }
+import ./star { StarShape }
+import ./toolbar { ReplayToolbar }
 
 pub view Delivery(trip: Journey) {
   task start { replay.begin() }
@@ -25,7 +25,7 @@ pub view Delivery(trip: Journey) {
   <main>
     <section class="hall">
       <Replay trip={trip}/>
-      <ReplayControls length={trip.moves.size}/>
+      <ReplayToolbar length={trip.moves.size}/>
     </section>
     <aside class="clipboard">
       <Receipt trip={trip}/>
@@ -59,27 +59,6 @@ view Trail(trip: Journey, at: Int) {
     class.first={at == 0}
     d={line_through(motion.trail(trip, at, replay.playhead))}
   />
-}
-
-view ReplayControls(length: Int) {
-  <div class="toolbar">
-    <button
-      class="icon"
-      aria-label={if replay.is_playing { "Pause" } else { "Play" }}
-      on.click={replay.toggle()}
-    >
-      if replay.is_playing { <Icon name={icons.pause}/> } else { <Icon name={icons.play}/> }
-    </button>
-    <input
-      type="range"
-      aria-label="Move"
-      min="0"
-      max={length}
-      value={replay.moves_shown}
-      on.input={replay.go_to(value)}
-    />
-    <span class="move-count">"Move {replay.moves_shown} of {length}"</span>
-  </div>
 }
 
 view Receipt(trip: Journey) {

@@ -22,7 +22,7 @@ pub view Play(trip: Journey) {
   }
 
   <main>
-    <section class="hall">
+    <section class="hall playing">
       <Board trip={trip}/>
       <Toolbar trip={trip}/>
     </section>

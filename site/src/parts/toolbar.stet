@@ -1,15 +1,16 @@
-// The buttons under the hallway.
+// The buttons under the hallway, during play and during the replay.
 import icons { Icon }
-import ../state/hints
 import ../rules/grid { Direction }
 import ../rules/journey { Journey }
 import ../state/game
 import ../state/hands
+import ../state/hints
 import ../state/measuring
+import ../state/replay
 import ./hint_button { HintButton }
 
 pub view Toolbar(trip: Journey) {
-  <div class="toolbar">
+  <div class="toolbar for-play">
     <div class="group" role="group" aria-label="Slide">
       <SlideButton direction={:left}><Icon name={icons.arrow_left}/></SlideButton>
       <SlideButton direction={:up}><Icon name={icons.arrow_up}/></SlideButton>
@@ -57,4 +58,25 @@ view HintOrDoIt() {
       <Icon name={icons.check}/><span class="wide-only">"Do it"</span>
     }
   </HintButton>
+}
+
+pub view ReplayToolbar(length: Int) {
+  <div class="toolbar for-replay">
+    <button
+      class="icon"
+      aria-label={if replay.is_playing { "Pause" } else { "Play" }}
+      on.click={replay.toggle()}
+    >
+      if replay.is_playing { <Icon name={icons.pause}/> } else { <Icon name={icons.play}/> }
+    </button>
+    <input
+      type="range"
+      aria-label="Move"
+      min="0"
+      max={length}
+      value={replay.moves_shown}
+      on.input={replay.go_to(value)}
+    />
+    <span class="move-count">"Move {replay.moves_shown} of {length}"</span>
+  </div>
 }
