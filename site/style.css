@@ -102,7 +102,14 @@ main { display: grid; grid-template: minmax(0, 1fr) / minmax(23rem, 1fr) minmax(
   border-left: 1px solid var(--rule);
 }
 
-/* The panel goes under the hall in an upright window, and in any that's too narrow for both. */
+/*
+ * The rest of this sheet has every rule that fits the game to the window's size. A part's own sheet
+ * follows these by reading a variable, or by asking for the hall's name, and has no sizes to keep
+ * in step. The layout is as above, or else stacked or sideways. Those two must never both apply,
+ * and they meet at a width of 34rem and a height of 30rem.
+ */
+
+/* Stacked. The panel goes under the hall in an upright window, and in any that's too narrow for both. */
 @media (max-width: 52rem) and (orientation: portrait), (width < 40rem) and (height > 30rem), (width < 34rem) {
   .page, main { display: block; height: auto; }
   .page { min-height: 100dvh; }
@@ -113,13 +120,46 @@ main { display: grid; grid-template: minmax(0, 1fr) / minmax(23rem, 1fr) minmax(
   .hall.waiting { display: grid; height: 60dvh; }
   .board { display: block; height: auto; max-height: 52dvh; margin-bottom: 0.25rem; }
   .clipboard { gap: 0.9rem; padding: 0.75rem; border: 0; }
+
+  /* There's no room for the receipt between the replay and its words. */
+  .clipboard { --replay-ladder-order: -1; --replay-ladder-height: 7.5rem; }
 }
 
-/* On a phone that's on its side, the buttons stand beside the hallway to leave it the full height. */
+/* Sideways. On a phone's side, the buttons stand beside the hallway to leave it the full height. */
 @media (max-height: 30rem) and (min-width: 34rem) {
   .masthead { padding-block: 0.2rem; }
   main { grid-template-columns: minmax(0, 1fr) 17rem; min-height: 12.25rem; }
   .hall { container-name: sideways; padding: 0.25rem 0.5rem; }
   .hall.playing { grid-template: minmax(0, 1fr) / minmax(0, 1fr) auto; }
   .clipboard { gap: 0.75rem; padding: 0.75rem; }
+
+  /* The replay's words come first here too. */
+  .clipboard { --replay-ladder-order: -1; --replay-ladder-height: 7.5rem; }
+}
+
+/* The sizes below stand alone, and needn't agree with the layouts or with each other. */
+
+/* The squares are small in a narrow window, so the round buttons take up more of them. */
+@media (max-width: 36rem) {
+  .board { --handle-scale: 1.3; }
+}
+
+/* The side panel is at its narrowest here, so the receipt's stamp is smaller. */
+@media (40rem <= width < 44rem) {
+  .clipboard { --stamp-size: 1.1rem; }
+}
+
+/* In a low window, stacked or sideways, the receipt has to fit between the list and the buttons. */
+@media (max-height: 30rem) and (orientation: landscape) {
+  .clipboard {
+    --receipt-gap: 0.15rem;
+    --receipt-padding: 0.6rem 0.4rem;
+    --receipt-star-size: 1.4rem;
+    --stamp-size: 1.1rem;
+  }
+}
+
+/* How to play has three columns here, so its last lesson's words stand beside their picture. */
+@media (min-width: 46rem) {
+  .page { --last-lesson-column: span 2; }
 }

@@ -11,9 +11,10 @@
 
 .receipt {
   display: grid;
-  gap: 0.5rem;
+  gap: var(--receipt-gap, 0.5rem);
   justify-items: center;
-  padding: 1.1rem 1rem 0.9rem;
+  padding-block: var(--receipt-padding, 1.1rem 0.9rem);
+  padding-inline: 1rem;
   border-radius: 0.3rem;
   background: var(--ivory);
   color: var(--ink);
@@ -23,7 +24,15 @@
 .receipt p { margin: 0; }
 .totals { color: #62574a; font-size: 0.875rem; }
 
-.stars { --star-size: 2rem; display: flex; gap: 1.5rem; margin: 0; padding: 0; list-style: none; }
+.stars {
+  --star-size: var(--receipt-star-size, 2rem);
+  display: flex;
+  gap: 1.5rem;
+  margin: 0;
+  padding: 0;
+  list-style: none;
+}
+
 .stars li { display: grid; justify-items: center; margin: 0; font-size: 0.8rem; }
 .missed { color: #7a6f61; text-decoration: line-through; }
 
@@ -34,7 +43,7 @@
   border: 4px double;
   border-radius: 0.4rem;
   color: #b02f31;
-  font: 800 1.5rem var(--font-letters);
+  font: 800 var(--stamp-size, 1.5rem) var(--font-letters);
   letter-spacing: 0.1em;
   text-transform: uppercase;
   rotate: -4deg;
@@ -48,13 +57,3 @@
 
 .onward { position: sticky; bottom: 0; display: flex; gap: 0.5rem; margin-top: auto; }
 .onward > :global(*) { flex: 1; min-height: 2.75rem; }
-
-/* This is where the side panel is at its narrowest. */
-@media (40rem <= width < 44rem) { .receipt h2 { font-size: 1.1rem; } }
-
-/* On a phone that's on its side, the receipt has to fit between the list and the buttons. */
-@media (max-height: 30rem) and (orientation: landscape) {
-  .receipt { gap: 0.15rem; padding-block: 0.6rem 0.4rem; }
-  .receipt h2 { font-size: 1.1rem; }
-  .stars { --star-size: 1.4rem; }
-}

@@ -15,6 +15,7 @@
 
 .handle { cursor: pointer; outline: none; }
 .margin { fill: transparent; cursor: pointer; }
+.handle-face, .margin { scale: var(--handle-scale, none); }
 .focus-ring { fill: none; }
 .knob { fill: var(--color); stroke: white; stroke-width: 2.5; transition: scale 100ms; }
 .handle:hover .knob { scale: 1.15; }
@@ -36,9 +37,4 @@ text {
   font: 700 31px var(--font-letters);
   text-anchor: middle;
   dominant-baseline: central;
-}
-
-/* The squares are small on a phone, so the handles take up more of them. */
-@media (max-width: 36rem) {
-  .handle-face, .margin { scale: 1.3; }
 }

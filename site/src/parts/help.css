@@ -6,6 +6,5 @@
 .lessons p { margin: 0; font-size: 0.9rem; }
 
 /* The last lesson's words stand beside its picture, if there's room. */
-.measuring { display: grid; gap: 0.4rem; align-content: start; }
+.measuring { display: grid; grid-column: var(--last-lesson-column, auto); gap: 0.4rem; align-content: start; }
 .measuring h3 { margin: 0; }
-@media (min-width: 46rem) { .measuring { grid-column: span 2; } }

@@ -13,9 +13,11 @@
 /* Beside the replay it stands up, and scrolls by itself to leave the replay where it is. */
 .tall {
   --spelling-size: 1.25rem;
+  order: var(--replay-ladder-order, 0);
   flex-direction: column;
   width: 12rem;
   min-height: 5.5rem;
+  max-height: var(--replay-ladder-height, none);
   overflow-y: auto;
   scroll-padding-block: 1.25rem;
   scrollbar-width: thin;
@@ -30,8 +32,3 @@
 .tall button { padding: 0.3rem; }
 .tall .ahead button { opacity: 0.55; }
 li[aria-current] { background: var(--button-lit); }
-
-/* A phone has no room for the receipt between the replay and its words. */
-@media (max-width: 52rem) and (orientation: portrait), (width < 40rem), (max-height: 30rem) {
-  .tall { order: -1; max-height: 7.5rem; }
-}
