@@ -1,11 +1,55 @@
 # Carry the Word Ladder
 
-A puzzle in a web page. Alf and Zoe have to carry a word up the stairs, and it only bends at its
-vowels. It will never go as it's spelled, so you change it a letter at a time, into words that have
-hinges in other places. Each delivery ends with a replay beside the list of words that it became.
+This is a word puzzle that you play in a web page. Two movers, Alf and Zoe, have to carry a word
+along a crooked hallway and up the stairs, and the word only bends at its vowels. It will never go
+as it's spelled, so you change it a letter at a time, into words that have hinges in other places.
 
-There are twelve floors, from BENCH to LADDER, and any number of odd jobs, which are generated and
-solved in the browser. An odd job's address gives a friend the same hallway.
+There are twelve floors, from BENCH to LADDER. There are also odd jobs, whose hallways are generated
+and solved in the browser. The button at the top of the page lets you choose any of them.
+
+## Start the game
+
+The game is written in Stet, whose pages are experimental, and it has only been tried in Chromium.
+You need `stet`, and Node 22.15 or later. Run this in the project's folder, and then open
+http://127.0.0.1:8080.
+
+    stet run --watch
+
+## Deliver your first word
+
+A new game opens on floor 1, where BENCH has to go up the stairs. Alf holds the first letter, and
+Zoe holds the last.
+
+1. Press the right arrow five times. The N is now under the stairs, but a consonant won't bend.
+2. Press `3` to pick the third letter, and type `a`. The word is now BEACH, with a hinge in its
+   middle.
+3. Press `,` to swing Zoe's end around the A, into the stairwell.
+4. Press `[` to swing Alf's end in behind it.
+5. Press the up arrow four times.
+
+Each delivery ends with a replay, beside the list of words that it took. This one earns all
+three stars, and its receipt says:
+
+    They ordered BENCH. They signed for BEACH.
+    1 change · par 1 · 12 moves
+
+## How to play
+
+The word lies with one letter in each square, and it's delivered when every letter is on the stairs.
+You have three kinds of move.
+
+- **A slide** moves the whole word one square, in the shape that it has.
+- **A swing** turns one end a quarter turn around a hinge. The hinges are the vowels A, E, I, O and
+  U, except at either end of the word. A swing can pass over furniture and over the rest of the
+  word, but it can't land on them or pass through a wall.
+- **A change** replaces one letter, to make another of the game's words. A bent vowel can become
+  another vowel, but not a consonant.
+
+Par is the fewest changes that will do, and changes that you undo don't count. You get one star for
+delivering the word, one for doing it at par, and one for using no hints.
+
+If you're stuck, Hint names the next move, and Do it makes that move. Measure up lends you a folding
+yardstick, with which you can find out for free which hinges a corner needs.
 
 | To | With a pointer | With keys |
 |-|-|-|
@@ -13,72 +57,29 @@ solved in the browser. An odd job's address gives a friend the same hallway.
 | Swing an end | Drag a mover, or press a round button | Pick a vowel with 1 to 7. Then `[` and `]` swing Alf, and `,` and `.` swing Zoe |
 | Change a letter | Choose a word from the list | Pick the letter, and type another |
 | Change to a word in a ladder | Press it, in the shown way or in Your ladder | Reach it with Tab, and press Enter or Space |
-| Undo | Undo, which also takes back Start over | Ctrl+Z or ⌘Z |
+| Take back a move | Press Undo | Ctrl+Z or ⌘Z |
 | Try hinges on a yardstick | Measure up, and Put it away | `=`, and Escape |
 | Mark a hinge on it | Press its square, in the hallway or beside it | Pick the square with 1 to 7, and press `/` |
 
-It's written in Stet, whose pages are experimental. It has only been tried in Chromium.
+## The rules in detail
 
-    stet run --watch    # serves it at http://127.0.0.1:8080
-    stet test
-    stet prove
+You don't need these to start playing. They settle what the brief, SPEC.md, left open.
 
-## The rules
+### Words and swings
 
-The brief left these open.
-
-- The vowels are A, E, I, O and U. One at either end of the word isn't a hinge.
-- A slide moves the whole word one square, in the shape that it has.
-- A swing turns one end a quarter turn. It can pass over furniture and over the rest of the word,
-  but the middle of no letter may pass through a wall. Only the middles count, so a tile can be
-  drawn over a wall, and the movers take up no room.
-- A press on any part of a round button that shows makes that button's swing. So does one that just
-  misses it, unless that's on another button, a letter or a mover.
-- A bent vowel can be replaced by another vowel.
-- A word is delivered when every letter is on the stairs.
 - There are about 5,000 built-in words, of five to seven letters. The list was written for this game
   and keeps only words that join a long ladder, so many real words aren't in it.
-- Par is the fewest spelling changes that will do. There's a star for delivering, one for par, and
-  one for using no hints. Changes that are undone don't count.
-- Start over forgets the hints, so three stars can be earned from memory. Taking it back with Undo
-  remembers them again, and a hint never counts against a delivery that came before it.
-- The second half of a double press never asks for a hint or follows one, unless the first half was
-  on that same button. That's a press of Hint, Do it or Show the way that begins within half a
-  second and 40 px of a press on anything else. Quick presses on one control all count.
+- Only the middle of each letter has to keep out of the walls in a swing. So a tile can be drawn
+  over a wall, and the movers take up no room.
+
+### Hints and starting over
+
 - Start over doesn't ask first. Undo takes it back, but not after a move, a reload or a change of
   job.
-- The browser keeps each floor's best stars and its journey, and the journeys of the twenty latest
-  odd jobs. Playing a twenty-first drops the oldest one's journey, finished or not, and nothing says
-  so. A job that has had no move or hint takes no room.
-- Tabs that have the same job open share one journey, and its hints. A tab that slept through
-  another's moves catches up with them in place of making its own. The browser has no lock, so of
-  two saves within a few milliseconds, one may be lost.
+- Start over forgets the hints, so three stars can be earned from memory. Taking it back with Undo
+  remembers them again, and a hint never counts against a delivery that came before it.
 - On floor 1, Alf says to pick a word that adds a hinge only when one is listed, and otherwise
   suggests Undo.
-- An address that names no job reopens the latest one, and changes to that job's own.
-- An odd job's address always gives the same hallway. It holds only a bulk and a number, so that
-  depends on the words and their order, the generator, the rules and how the solver breaks ties. To
-  change any of those, give the new hallways addresses of their own.
-- At every width from 320 px up, the seven buttons under the hallway are whole, uncovered and at
-  least 44 px each way. In a window under about 300 px high, they may have to be scrolled to.
-
-### A damaged saved game
-
-- A saved game's parts are the latest job, each job's journey and each floor's stars. One that can't
-  be read is dropped, and the rest are kept. A message above the hallway says so, until it's
-  dismissed or the page is reloaded.
-- Nothing is guessed. A journey with one unreadable move is dropped whole, with its hint. So are
-  stars outside 0 to 3, stars for no floor, and two different counts for one floor. Without its
-  latest job, the game reopens the last journey that it has, or else floor 1.
-- The parts can only be told apart while the text is a JSON object. If it's cut short or a bracket
-  is lost, the game starts afresh. If the stars or the journeys aren't a list, all of those go.
-- Damage that leaves a readable game can't be seen, so there's no message for a part that's missing
-  or has another allowed value. Nor is there for a readable journey with a move that the rules
-  refuse, which resumes up to that move.
-- The old text is kept in the browser's storage, under `carry-the-word-ladder.unread`, and any later
-  one with a number after that. The page can't bring it back. If there's no room for that copy,
-  nothing is saved, and the page says so.
-- A tab that was open before the damage puts back the lost parts as it last read them.
 
 ### Measuring up
 
@@ -116,6 +117,50 @@ The brief left these open.
 - After delivery, pressing a word goes to that point in the replay. The nearest words are plain
   text.
 
+### Buttons
+
+- A press on any part of a round button that shows makes that button's swing. So does one that just
+  misses it, unless that's on another button, a letter or a mover.
+- The second half of a double press never asks for a hint or follows one, unless the first half was
+  on that same button. That's a press of Hint, Do it or Show the way that begins within half a
+  second and 40 px of a press on anything else. Quick presses on one control all count.
+- At every width from 320 px up, the seven buttons under the hallway are whole, uncovered and at
+  least 44 px each way. In a window under about 300 px high, they may have to be scrolled to.
+
+### Addresses
+
+- An address that names no job reopens the latest one, and changes to that job's own.
+- An odd job's address always gives the same hallway, so you can send it to a friend.
+
+### Saving, and several tabs
+
+- The browser keeps each floor's best stars and its journey, and the journeys of twenty odd jobs. A
+  job that has had no move or hint takes no room.
+- Playing a twenty-first odd job drops the journey of the one that was opened or played longest ago,
+  finished or not, and nothing says so.
+- If the browser's storage is full, the page says that it couldn't save.
+- Tabs that have the same job open share one journey, and its hints. A tab that slept through
+  another's moves catches up with them in place of making its own.
+- The browser has no lock, so of two saves within a few milliseconds, one may be lost.
+
+### A damaged saved game
+
+- A saved game's parts are the latest job, each job's journey and each floor's stars. One that can't
+  be read is dropped, and the rest are kept. A message above the hallway says so, until it's
+  dismissed or the page is reloaded.
+- Nothing is guessed. A journey with one unreadable move is dropped whole, with its hint. So are
+  stars outside 0 to 3, stars for no floor, and two different counts for one floor. Without its
+  latest job, the game reopens the last journey that it has, or else floor 1.
+- The parts can only be told apart while the text is a JSON object. If it's cut short or a bracket
+  is lost, the game starts afresh. If the stars or the journeys aren't a list, all of those go.
+- Damage that leaves a readable game can't be seen, so there's no message for a part that's missing
+  or has another allowed value. Nor is there for a readable journey with a move that the rules
+  refuse, which resumes up to that move.
+- The old text is kept in the browser's storage, under `carry-the-word-ladder.unread`, and any later
+  one with a number after that. The page can't bring it back. If there's no room for that copy,
+  nothing is saved, and the page says so.
+- A tab that was open before the damage puts back the lost parts as it last read them.
+
 ## Known limits
 
 - Odd jobs whose moves were all undone still count among the twenty, and can push out a journey that
@@ -126,8 +171,9 @@ The brief left these open.
 
 ## What's proved
 
-These are proved of the game's rules, in rules/. That the page asks them the right question, and
-draws and stores their answer, is only tested. The proofs don't rule out a panic.
+A proof covers every input. These are proved of the game's rules, in site/src/rules. That the page
+asks them the right question, and draws and stores their answer, is only tested. The proofs don't
+rule out a panic.
 
 - **The word bends only at a vowel,** which is A, E, I, O or U. In every position of a journey, the
   word is a built-in one, each letter is beside the next, and each consonant is in line with its
@@ -162,65 +208,80 @@ draws and stores their answer, is only tested. The proofs don't rule out a panic
 - **Show the way's ladder is a shortest one** to a word with the marked hinges. That word may not be
   one that can reach the stairs. That the ladder is the alphabetically first is only tested.
 - **A saved journey resumes as far as the rules allow,** and no further.
-- **The stars** are one for delivering, one for delivering within par, and one for delivering with
-  no hint. Working out par, and remembering whether there was a hint, are only tested.
+- **Each of the three stars is given just when it's earned.** Working out par, and remembering
+  whether there was a hint, are only tested.
 - **Saving never lowers a floor's stars,** or gives it stars from another job.
-- **Saving one job leaves the others' journeys alone,** with one exception: playing a twenty-first
-  odd job drops the one that was opened or played longest ago. Just looking at a job drops nothing.
+- **Saving one job leaves the others' journeys alone,** except the one that makes room for a
+  twenty-first odd job. Just looking at a job drops nothing.
 - **A tab can't save over a journey that it hasn't seen,** and the rules refuse no other save.
   Keeping track of what a tab has seen is only tested.
 
-The last three take the browser's storage on trust. If it's full, the page says that it couldn't
-save. What's kept of a damaged saved game is only tested. If two tabs save within a few
-milliseconds, one save may be lost.
+The last three take the browser's storage on trust.
+
+One more claim, in site/src/app.stet, is about the page itself, and relies on Stet's experimental
+model of pages. It proves that **no new hint is counted unless the check for a double press has
+passed.** That the check gives the right answer is only tested.
 
 ## What's checked as it runs
 
-- Each hallway, when it's opened, as above. One that fails isn't offered.
-- A hint's route, when it's found. So a hint is always the first of some moves that the rules allow,
-  and that end on the stairs. If the solver found no route, or a bad one, asking for the hint would
-  panic.
+The game checks each hallway when it's opened, as above, and each hint's route when it's found. So a
+hint is always the first of some moves that the rules allow, and that end on the stairs. If the
+solver found no route, or a bad one, asking for the hint would panic.
 
 ## What's only tested
 
-- Which squares a letter's middle crosses in a swing. Every arc that a word can make is compared
-  with a finely traced circle.
-- That all twelve floors pass the check, and that the generator finds a hallway.
-- That par is the fewest changes. The solver is compared with a slow, plain search on every floor,
-  30 odd jobs and 200 small hallways.
-- That addresses and saved games keep their meaning. Tests hold the word list, the floors, the
-  hallways behind some 120 addresses and a saved game as they were when the game came out. An edit
-  that changed only other addresses would get past them.
-- That following one hint after another ends in a delivery, and that one costs its star through
-  Start over, Undo and a reload. The page is compared with a plain model of those, in one tab and in
-  two.
-- That measuring leaves the journey, its Undo, its stars and the saved game alone, under random keys
-  and with two tabs. Also when the marks and the ladder go, and that Show the way costs its star.
-- That Show the way's ladder is the first alphabetically. The search is compared with a slow, plain
-  one on 150 random questions.
-- That pressing a word in a ladder asks for just that one spelling change, and so moves no letter,
-  and that it's never a hint. Random presses, on straight and bent words, are compared with a plain
-  model.
-- That the drawing keeps to the rules. In each floor's solution, every letter is drawn over just the
+A test covers only the inputs that it tries. These are tested, and not proved.
+
+- The rules know which squares a letter's middle crosses in a swing. Every arc that a word can make
+  is compared with a finely traced circle.
+- All twelve floors pass the check, and the generator finds a hallway.
+- Par is the fewest changes. The solver is compared with a slow, plain search on every floor, 30 odd
+  jobs and 200 small hallways.
+- Addresses and saved games keep their meaning. Tests hold the word list, the floors, the hallways
+  behind some 120 addresses and a saved game as they were when the game came out. An edit that
+  changed only other addresses would get past them.
+- Following one hint after another ends in a delivery, and a hint costs its star through Start over,
+  Undo and a reload. The page is compared with a plain model of those, in one tab and in two.
+- Measuring leaves the journey, its Undo, its stars and the saved game alone, under random keys and
+  with two tabs. The marks and the ladder go when they should, and Show the way costs its star.
+- Show the way's ladder is the first alphabetically. The search is compared with a slow, plain one
+  on 150 random questions.
+- Pressing a word in a ladder asks for just that one spelling change, and so moves no letter, and
+  it's never a hint. Random presses, on straight and bent words, are compared with a plain model.
+- The drawing keeps to the rules. In each floor's solution, every letter is drawn over just the
   squares that the rules look at, and the replay draws the same.
-- That damage to a saved game costs only the bad parts, and is told of. Junk is put in random parts,
-  before the page opens, while it's open and while it's asleep.
-- That the seven buttons are in reach, at some 500 sizes of window.
-- That a double press gives no hint, when it closes a dialog, moves the page or slips. It's proved
-  only that no hint is counted unless the check for a slip has passed.
-- That each round button makes its own swing, all round its rim, in two positions on floor 1.
-- That Alf's advice on adding a hinge can be followed, for every five-letter word lying straight.
-- The rest of what's on the screen: dragging, keys, the list of words on offer, changing jobs,
-  saving, two tabs at once, the phone layouts, and that the replay's word stays in sight.
+- Damage to a saved game costs only the bad parts, and the player is told. Junk is put in random
+  parts, before the page opens, while it's open and while it's asleep.
+- The seven buttons are in reach, at some 500 sizes of window.
+- A double press gives no hint, when it closes a dialog, moves the page or slips.
+- Each round button makes its own swing, all round its rim, in two positions on floor 1.
+- Alf's advice on adding a hinge can be followed, for every five-letter word lying straight.
+- The rest of what's on the screen works as described. That includes the example above, dragging,
+  keys, the list of words on offer, changing jobs, saving, two tabs at once, the phone layouts, and
+  keeping the replay's word in sight.
 
-## The code
+## Working on the code
 
-| In site/src | |
+These two commands run the tests, some of which need Chromium, and prove the claims.
+
+    stet test
+    stet prove
+
+| In site/src | What's there |
 |-|-|
-| rules/ | Plain functions and types, with all the claims. Start with load.stet and job.stet |
-| state/ | The page's vars, and what changes them |
-| picture/ | The SVG drawings |
-| parts/ | The screens and their controls |
+| app.stet | It has the page's frame, and the claim about hints. |
+| rules/ | These are plain functions and types, with the other claims. Start with load.stet and job.stet. |
+| state/ | These have the page's vars, and what changes them. Start with game.stet and hands.stet. |
+| picture/ | These are the SVG drawings. |
+| parts/ | These are the screens and their controls. |
+
+Tests lie beside the code that they check, and helpers.tests has the page tests' shared setup. The
+shared colors, and every rule about the window's size, are in site/style.css. Make a new dialog with
+`Modal`, and a new hint button with `HintButton`, which between them guard against double presses.
+
+An odd job's address holds only a bulk and a number. So its hallway depends on the words and their
+order, the generator, the rules and how the solver breaks ties. To change any of those, give the new
+hallways addresses of their own.
 
 The page uses Stet's look, icons, dialog and shortcuts. It leaves out three parts that might have
 fitted. extra/undo keeps copies of a value, but the journey is already its own history, and the

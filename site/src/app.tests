@@ -1,5 +1,8 @@
 import test_tabs { css, wait }
-import ./helpers { across, open, place_of, places, press_all, remark, slide_to_corner, spelling }
+import ./helpers {
+  across, at_the_corner, open, place_of, places, press_all, remark, settle, slide_to_corner,
+  spelling, stars,
+}
 
 with test_tabs
 
@@ -8,6 +11,16 @@ test "the first floor shows its word, its stairs and its furniture" {
   expect spelling(tab) == "BENCH" and places(tab) == across(1, 6)
   expect tab.texts(css(".letter:has(.hinge)")) == ["E"]
   expect tab.count(css(".stair")) == 5 and tab.count(css(".furniture")) == 5
+}
+
+test "the example in README.md runs as it's shown" {
+  tab = at_the_corner()
+  expect spelling(tab) == "BENCH" and places(tab)[2] == (8, 6)
+  press_all(tab, "3 a , [ up up up up")
+  settle()
+  expect tab.is_visible("They ordered BENCH. They signed for BEACH.")
+  expect tab.texts(css(".totals")) == ["1 change · par 1 · 12 moves"]
+  expect stars(tab) == ["Delivered", "At par", "No hints"]
 }
 
 test "the buttons and the arrow keys slide the word" {
